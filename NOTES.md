@@ -1,0 +1,23 @@
+# Notes
+
+## Open questions about the spec
+- **Where does a short part go when its layer is reversed?** The spec only says that the parts stay
+  aligned. A layer lasts as long as its longest part and is mirrored as a whole, so a part that
+  ended early now enters late.
+- **Is B#3 inside a range that starts at C4?** Yes. A range is about the keys that an instrument
+  can sound, so spelling doesn't count, and both ends are inside it.
+- **Is a note that leaves the range and comes back unplayable?** No. Only the notes that are
+  played are checked.
+- **Does each part have its own instrument?** No. The spec speaks of one range, so it covers the
+  whole piece.
+
+## Rules that must always hold
+1. A transposed note is spelled by both counts of the interval. D up two letters and four
+   semitones is F sharp, never G flat.
+2. An inverted note is as many letters and semitones below the chosen note as it was above it.
+3. Reversing layered music keeps its parts aligned exactly, whatever their lengths and rhythms.
+4. No transformation loses a note, adds one, or changes how long one lasts.
+5. Every played note outside my instrument's range is reported, and no other note is.
+6. The report on an unplayable note shows the note that I wrote and every transformation that
+   carried it there, in order.
+7. A script with a mistake gives me the place of the mistake, and never a list of notes.
