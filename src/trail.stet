@@ -1,0 +1,88 @@
+// Where a note came from: the pitch that was written, and each transformation since.
+import ./interval { Interval }
+import ./pitch { Pitch }
+import ./place { Place }
+
+pub type Change = transposed(Interval) | inverted(Pitch) | reversed | layered(part: Int)
+
+// A transformation, and where the script asks for it.
+pub data Step { change: Change, place: Place }
+
+// A note's pitch is kept only here, so nothing can change it without leaving a step. The earlier
+// trail is shared, since a motif that is used many times has the same past each time.
+pub type Trail { pub readonly pitch: Pitch, pub readonly origin: Origin }
+  claim if @origin is :carried(step, earlier) { explains(step.change, earlier.pitch, @pitch) }
+
+pub type Origin = written(Place) | carried(Step, Frozen<Trail>)
+
+// Says that the change turns `from` into `to`.
+pub spec fn explains(change: Change, from: Pitch, to: Pitch) -> Bool {
+  match change {
+    :transposed(by) => interval.spans(by, from, to)
+    :inverted(axis) => interval.mirrors(axis, from, to)
+    :reversed | :layered(_) => to == from
+  }
+}
+
+// Says that `later` is all of `earlier`, and then just this step.
+pub spec fn follows(later: Trail, earlier: Trail, step: Step) -> Bool {
+  later.origin is :carried(last, rest)
+    and last == step
+    and identical(rest.value, earlier)
+    and explains(step.change, earlier.pitch, later.pitch)
+}
+
+pub fn start(pitch: Pitch, place: Place) -> Frozen<Trail> {
+  claim result.pitch == pitch and result.origin is :written(at) and at == place
+
+  Frozen.of(Trail { pitch, origin: :written(place) })
+}
+
+// Returns none if no Pitch can hold the step's result.
+pub fn extend(earlier: Frozen<Trail>, step: Step) -> Frozen<Trail>? {
+  claim if result is some(later) { follows(later.value, earlier.value, step) }
+  claim if result is none {
+    every to: Pitch { not explains(step.change, earlier.pitch, to) }
+  }
+
+  pitch = match step.change {
+    :transposed(by) => try interval.transpose(earlier.pitch, by)
+    :inverted(axis) => try interval.invert(earlier.pitch, axis)
+    :reversed | :layered(_) => earlier.pitch
+  }
+
+  Frozen.of(Trail { pitch, origin: :carried(step, earlier) })
+}
+
+// One line of a note's history: the pitch that it had after something happened at `place`. The
+// change is none for the line where it was written.
+pub data Entry { place: Place, change: Change?, pitch: Pitch }
+
+spec fn entries(trail: Trail) -> [Entry] {
+  match trail.origin {
+    :written(place) => [Entry { place, change: none, pitch: trail.pitch }]
+    :carried(step, earlier) => entries(earlier.value)
+      + [Entry { place: step.place, change: step.change, pitch: trail.pitch }]
+  }
+}
+
+// Lists the written note first, and then each step in the order that it was applied.
+pub fn history(trail: Frozen<Trail>) -> List<Entry> {
+  claim result == entries(trail.value)
+
+  var newest_first = List<Entry>(), rest = trail
+  loop {
+    invariant entries(rest.value) + newest_first.reversed() == entries(trail.value)
+
+    match rest.origin {
+      :written(place) => {
+        newest_first.push(Entry { place, change: none, pitch: rest.pitch })
+        return newest_first.reversed()
+      }
+      :carried(step, earlier) => {
+        newest_first.push(Entry { place: step.place, change: step.change, pitch: rest.pitch })
+        rest = earlier
+      }
+    }
+  }
+}
