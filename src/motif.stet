@@ -1,0 +1,98 @@
+// Motifs, and the ways to build one from others. Time is counted in whole ticks, so it's exact.
+import ./interval { Interval }
+import ./pitch { Pitch }
+import ./place { Place }
+import ./trail { Step, Trail }
+
+pub type Ticks = Int where it >= 0
+
+pub data Note { start: Ticks, length: Ticks, trail: Frozen<Trail> }
+
+pub fn Note.pitch(self) -> Pitch { @trail.pitch }
+
+// A rest is only time in which no note sounds, so `length` may go on past the last note. The notes
+// are in no particular order.
+pub type Motif { pub readonly notes: List<Note>, pub readonly length: Ticks }
+  claim every note in @notes { note.start + note.length <= @length }
+
+// The result has a number that is too large to hold.
+pub type Overflow = time | pitch
+
+pub fn Motif.rest(length: Ticks) -> Motif {
+  claim result.notes.is_empty() and result.length == length
+
+  Motif { notes: [], length }
+}
+
+pub fn Motif.note(pitch: Pitch, length: Ticks, place: Place) -> Motif {
+  claim result.length == length
+  claim result.notes is [only] and only.start == 0 and only.length == length
+  claim result.notes is [only] and only.pitch() == pitch and only.trail.origin == :written(place)
+
+  Motif { notes: [Note { start: 0, length, trail: trail.start(pitch, place) }], length }
+}
+
+// Plays `next` when this motif has ended.
+pub fn Motif.append(edit self, next: Motif) {
+  claim fails == (old @length + next.length > Int.max_value())
+  claim if succeeds {
+    @length == old @length + next.length
+      and @notes.size == old @notes.size + next.notes.size
+      and identical(@notes[..old @notes.size], old @notes)
+      and every at, note in next.notes {
+        is_delayed(@notes[old @notes.size + at], note, old @length)
+      }
+  }
+
+  delay = @length
+  @length = delay.checked_add(next.length) else fail Overflow.time
+  @notes.append(next.notes.map(note => Note { ..note, start: note.start + delay }))
+}
+
+spec fn is_delayed(later: Note, note: Note, delay: Int) -> Bool {
+  later.start == note.start + delay
+    and later.length == note.length
+    and identical(later.trail, note.trail)
+}
+
+// Says that `later` is the same note after one step, and begins at `start`.
+spec fn is_carried(later: Note, note: Note, step: Step, start: Int) -> Bool {
+  later.start == start
+    and later.length == note.length
+    and trail.follows(later.trail.value, note.trail.value, step)
+}
+
+// Says that each note has taken the step, with no change to the rhythm.
+spec fn all_carried(later: [Note], notes: [Note], step: Step) -> Bool {
+  later.size == notes.size
+    and every at, note in notes { is_carried(later[at], note, step, note.start) }
+}
+
+fn carry_all(notes: [Note], step: Step) -> List<Note> {
+  claim if succeeds { all_carried(result, notes, step) }
+  claim if fails {
+    any note in notes {
+      every to: Pitch { not trail.explains(step.change, note.pitch(), to) }
+    }
+  }
+
+  notes.map(note => Note { ..note, trail: trail.extend(note.trail, step) else fail Overflow.pitch })
+}
+
+pub fn Motif.transposed(self, by: Interval, place: Place) -> Motif {
+  claim if succeeds {
+    result.length == @length
+      and all_carried(result.notes, @notes, Step { change: :transposed(by), place })
+  }
+
+  Motif { notes: carry_all(@notes, Step { change: :transposed(by), place }), length: @length }
+}
+
+pub fn Motif.inverted(self, axis: Pitch, place: Place) -> Motif {
+  claim if succeeds {
+    result.length == @length
+      and all_carried(result.notes, @notes, Step { change: :inverted(axis), place })
+  }
+
+  Motif { notes: carry_all(@notes, Step { change: :inverted(axis), place }), length: @length }
+}
