@@ -10,6 +10,8 @@ pub data Note { start: Ticks, length: Ticks, trail: Frozen<Trail> }
 
 pub fn Note.pitch(self) -> Pitch { @trail.pitch }
 
+pub fn Note.end(self) -> Ticks { @start + @length }
+
 // A rest is only time in which no note sounds, so `length` may go on past the last note. The notes
 // are in no particular order.
 pub type Motif { pub readonly notes: List<Note>, pub readonly length: Ticks }
@@ -95,4 +97,53 @@ pub fn Motif.inverted(self, axis: Pitch, place: Place) -> Motif {
   }
 
   Motif { notes: carry_all(@notes, Step { change: :inverted(axis), place }), length: @length }
+}
+
+// Mirrors the whole motif in time, with its rests. Parts aren't reversed one by one, since a short
+// one would then slide against the others.
+pub fn Motif.reversed(self, place: Place) -> Motif {
+  claim result.length == @length and result.notes.size == @notes.size
+  claim every at, note in @notes {
+    is_carried(result.notes[at], note, Step { change: :reversed, place }, @length - note.end())
+  }
+
+  step = Step { change: :reversed, place }
+  notes = @notes.map(note => note.retimed(@length - note.end(), step))
+  Motif { notes, length: @length }
+}
+
+// No two notes drift against each other, whichever parts they are in. Notes that began together end
+// together, the gap between any two is kept, and so is their harmony.
+pub proof fn reversal_keeps_parts_aligned(motif: Motif, place: Place, first: Size, second: Size) {
+  require first < motif.notes.size and second < motif.notes.size
+
+  spec (a, b) = (motif.notes[first], motif.notes[second])
+  spec backward = motif.reversed(place).notes
+  claim backward[first].end() - backward[second].end() == b.start - a.start
+  claim backward[first].start - backward[second].end() == b.start - a.end()
+  claim overlap(backward[first], backward[second]) == overlap(a, b)
+}
+
+// Returns how long two notes sound together.
+spec fn overlap(a: Note, b: Note) -> Int { max(0, min(a.end(), b.end()) - max(a.start, b.start)) }
+
+// Sounds `part` together with this motif, from its start. `number` names the part in its trails.
+pub fn Motif.layer(edit self, part: Motif, number: Int, place: Place) {
+  claim @length == max(old @length, part.length)
+  claim @notes.size == old @notes.size + part.notes.size
+  claim identical(@notes[..old @notes.size], old @notes)
+  claim all_carried(@notes[old @notes.size..], part.notes, Step { change: :layered(number), place })
+
+  step = Step { change: :layered(number), place }
+  @length = max(@length, part.length)
+  @notes.append(part.notes.map(note => note.retimed(note.start, step)))
+}
+
+// Records a step that leaves the pitch alone.
+fn Note.retimed(self, start: Ticks, step: Step) -> Note {
+  proved require step.change is :reversed | :layered(_)
+  claim never panics
+
+  later = trail.extend(@trail, step) else panic("the pitch is unchanged, so it can be held")
+  Note { start, length: @length, trail: later }
 }

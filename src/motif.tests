@@ -14,9 +14,7 @@ fn tune(items: [(Str, Int)]) -> Motif {
 
 // Lists each note with the ticks at which it starts and ends.
 fn timeline(motif: Motif) -> Text {
-  motif.notes
-    .map(note => "{note.pitch().text()} {note.start}-{note.start + note.length}")
-    .join(", ")
+  motif.notes.map(note => "{note.pitch().text()} {note.start}-{note.end()}").join(", ")
 }
 
 test "notes follow one another, and rests only take time" {
@@ -35,4 +33,27 @@ test "transposition and inversion keep the rhythm" {
 test "numbers that are too large to hold are refused" {
   expect tune([("r", Int.max_value()), ("C4", 1)]) fails Overflow.time
   expect tune([("C4", 1)]).inverted(named("C2147483647"), line(2)) fails Overflow.pitch
+}
+
+fn layered(parts: [Motif]) -> Motif {
+  var motif = Motif.rest(0)
+  for at, part in parts { motif.layer(part, at + 1, line(2)) }
+  motif
+}
+
+test "reversal moves rests too" {
+  motif = tune([("C4", 2), ("D4", 1), ("r", 3)]).reversed(line(2))
+  expect timeline(motif) == "C4 4-6, D4 3-4" and motif.length == 6
+}
+
+test "parts start together, and a layer lasts as long as the longest" {
+  var motif = layered([tune([("C4", 1)]), tune([("E4", 2), ("r", 1)]), tune([("G4", 2)])])
+  motif.append(tune([("C5", 1)]))
+  expect timeline(motif) == "C4 0-1, E4 0-2, G4 0-2, C5 3-4"
+}
+
+test "in reverse, a part that ended early enters late, under the same note" {
+  motif = layered([tune([("E4", 1), ("F4", 1), ("G4", 2)]), tune([("C3", 1)])])
+  expect timeline(motif.reversed(line(3))) == "E4 3-4, F4 2-3, G4 0-2, C3 3-4"
+  expect timeline(motif.reversed(line(3)).reversed(line(4))) == timeline(motif)
 }
