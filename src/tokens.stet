@@ -1,0 +1,60 @@
+// Splits a script into words and punctuation. Line breaks mean no more than spaces do.
+import ./place { Mistake, Place }
+
+// The text is empty for the token that marks the end of the script.
+pub data Token { text: Str, place: Place }
+
+pub fn Token.is_end(self) -> Bool { @text.is_empty() }
+
+// Returns the mistake of finding this token in place of what was `wanted`.
+pub fn Token.unexpected(self, wanted: Str) -> Mistake {
+  found = if @is_end() { "the end of the script" } else { "`{@text}`" }
+  @place.mistake("expected {wanted}, but found {found}")
+}
+
+const spaces = ascii_set(" \t\r")
+const punctuation = ascii_set("(),=")
+const word_ends = ascii_set(" \t\r(),=")
+
+// A script's tokens, and how many have been read.
+pub type Tokens { all: List<Token>, next: Size }
+
+pub fn Tokens.new(script: Str) -> Tokens {
+  var all = List<Token>(), end = Place { line: 1, column: 1 }
+  for index, line in script.trim_prefix("\u{feff}").lines() {
+    (code, _) = line.cut_text("//")
+
+    // Columns can count bytes, because the first word that isn't ASCII is already a mistake.
+    var at = code.skip(0, spaces)
+    while at < code.size {
+      rest = code[at..]
+      size = if punctuation.has(rest[0]) { 1 } else { rest.find_in(word_ends) else rest.size }
+      all.push(Token { text: rest[..size], place: Place { line: index + 1, column: at + 1 } })
+      end = Place { line: index + 1, column: at + size + 1 }
+      at = code.skip(at + size, spaces)
+    }
+  }
+
+  all.push(Token { text: "", place: end })
+  Tokens { all, next: 0 }
+}
+
+// Returns a token without reading it. Past the last one, there is always the end.
+pub fn Tokens.peek(self, ahead: Size = 0) -> Token { @all[min(@next + ahead, @all.size - 1)] }
+
+pub fn Tokens.read(edit self) -> Token {
+  token = @peek()
+  if not token.is_end() { @next += 1 }
+  token
+}
+
+// Reads the next token if it has this text.
+pub fn Tokens.accept(edit self, text: Str) -> Bool {
+  if @peek().text != text { return false }
+  @next += 1
+  true
+}
+
+pub fn Tokens.need(edit self, text: Str) {
+  if not @accept(text) { fail @peek().unexpected("`{text}`") }
+}
