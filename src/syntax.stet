@@ -1,0 +1,128 @@
+// Reads a script, and finds what each name stands for. It stops at the first mistake.
+import ./beats { Beats, Grid }
+import ./pitch { Pitch }
+import ./place { Place }
+import ./tokens { Token, Tokens }
+
+// A definition only uses the ones before it. Every length in the script falls on the grid.
+pub data Script { definitions: List<Definition>, play: Phrase, grid: Grid }
+
+pub data Definition { name: Text, place: Place, phrase: Phrase }
+
+// Items that are played one after another.
+pub data Phrase { items: List<Item> }
+
+pub data Item { place: Place, form: Form }
+
+pub type Form = note(Pitch, Beats) | rest(Beats) | named(definition: Size)
+
+type Parser {
+  tokens: Tokens,
+  definitions: List<Definition> = [],
+  index_by_name: Map<Text, Size> = Map(),
+  grid: Grid = Grid {},
+}
+
+pub fn parse(text: Str) -> Script {
+  var parser = Parser { tokens: Tokens(text) }
+  var play: Phrase? = none
+  while not parser.tokens.peek().is_end() {
+    first = parser.tokens.read()
+    if parser.tokens.accept("=") {
+      parser.define(first)
+    } else if first.text == "play" {
+      if play is not none { fail first.place.mistake("a script has only one `play`") }
+      play = parser.phrase()
+    } else {
+      fail first.unexpected("`NAME =` or `play`")
+    }
+  }
+
+  end = parser.tokens.peek().place
+  Script {
+    play: play else fail end.mistake("the script needs a `play`, as in `play C4 D4 E4`"),
+    definitions: parser.definitions,
+    grid: parser.grid,
+  }
+}
+
+const reserved: List<Text> = ["play", "r"]
+const name_characters = ascii_set_where(c => c is 'a'..='z' | 'A'..='Z' | '0'..='9' | '_')
+
+// Notes begin with a capital, so a name can't be taken for one.
+fn is_name(word: Str) -> Bool {
+  word.get(0) is some('a'..='z') and word.skip(0, name_characters) == word.size
+}
+
+fn Parser.define(edit self, name: Token) {
+  if not is_name(name.text) { fail name.unexpected("a name such as `theme` or `bass_2`") }
+  if reserved.has(name.text) {
+    fail name.place.mistake("`{name.text}` is a word of the language, so it can't name a motif")
+  }
+
+  if @index_by_name.get(name.text) is some(earlier) {
+    fail name.place.mistake(
+      "`{name.text}` is already defined on line {@definitions[earlier].place.line}"
+    )
+  }
+
+  phrase = @phrase()
+  @index_by_name[name.text] = @definitions.size
+  @definitions.push(Definition { name: name.text, place: name.place, phrase })
+}
+
+const an_item = "a note, a rest or a motif"
+
+fn Parser.phrase(edit self) -> Phrase {
+  var items = List<Item>()
+  while not @is_at_phrase_end() {
+    token = @tokens.read()
+    items.push(Item { place: token.place, form: @form(token) })
+  }
+
+  if items.is_empty() { fail @tokens.peek().unexpected(an_item) }
+  Phrase { items }
+}
+
+// A phrase may take many lines, and runs until the next statement begins.
+fn Parser.is_at_phrase_end(self) -> Bool {
+  @tokens.peek().text is "" | "play" or @tokens.peek(1).text == "="
+}
+
+fn Parser.form(edit self, token: Token) -> Form {
+  (head, length) = token.text.cut(':')
+  if head == "r" { return :rest(@length(length, token.place)) }
+  if head.get(0) is some('A'..='Z') {
+    return :note(read_pitch(Token { ..token, text: head }), @length(length, token.place))
+  }
+
+  if is_name(token.text) { return :named(@look_up(token)) }
+  fail token.unexpected(an_item)
+}
+
+fn Parser.look_up(self, name: Token) -> Size {
+  @index_by_name.get(name.text) else {
+    capitalized = name.text[..1].upper_ascii() + name.text[1..]
+    hint = if Pitch.parse(capitalized) is none {
+      ""
+    } else {
+      "; the note is written `{capitalized}`"
+    }
+
+    fail name.place.mistake("no motif named `{name.text}` is defined before this point{hint}")
+  }
+}
+
+fn read_pitch(token: Token) -> Pitch {
+  Pitch.parse(token.text) else fail token.unexpected("a pitch such as C4, F#3 or Bb5")
+}
+
+// Reads what follows the colon of a note or a rest, and makes room for it on the grid.
+fn Parser.length(edit self, written: Str?, place: Place) -> Beats {
+  text = written else return beats.one_beat
+  length = Beats.parse(text)
+    else fail place.mistake("expected a length such as `:2` or `:3/2`, but found `:{text}`")
+  @grid = @grid.refined(length)
+    else fail place.mistake("with this length, the beat is divided too finely to count exactly")
+  length
+}
