@@ -28,6 +28,14 @@ fn Scope.item(self, item: Item) -> Motif {
     :note(pitch, length) => Motif.note(pitch, @ticks(length), item.place)
     :rest(length) => Motif.rest(@ticks(length))
     :named(definition) => @defined[definition]
+    :transpose(subject, by) => @phrase(subject).transposed(by, item.place)
+    :invert(subject, axis) => @phrase(subject).inverted(axis, item.place)
+    :reverse(subject) => @phrase(subject).reversed(item.place)
+    :layer(parts) => {
+      var together = Motif.rest(0)
+      for at, part in parts { together.layer(@phrase(part), at + 1, item.place) }
+      together
+    }
   }
 }
 

@@ -1,5 +1,6 @@
 // Reads a script, and finds what each name stands for. It stops at the first mistake.
 import ./beats { Beats, Grid }
+import ./interval { Interval }
 import ./pitch { Pitch }
 import ./place { Place }
 import ./tokens { Token, Tokens }
@@ -14,13 +15,23 @@ pub data Phrase { items: List<Item> }
 
 pub data Item { place: Place, form: Form }
 
-pub type Form = note(Pitch, Beats) | rest(Beats) | named(definition: Size)
+pub type Form =
+  | note(Pitch, Beats)
+  | rest(Beats)
+  | named(definition: Size)
+  | transpose(Phrase, Interval)
+  | invert(Phrase, axis: Pitch)
+  | reverse(Phrase)
+  | layer(List<Phrase>)
+
+type Transformation = transpose | invert | reverse | layer
 
 type Parser {
   tokens: Tokens,
   definitions: List<Definition> = [],
   index_by_name: Map<Text, Size> = Map(),
   grid: Grid = Grid {},
+  depth: Size = 0,
 }
 
 pub fn parse(text: Str) -> Script {
@@ -56,7 +67,7 @@ fn is_name(word: Str) -> Bool {
 
 fn Parser.define(edit self, name: Token) {
   if not is_name(name.text) { fail name.unexpected("a name such as `theme` or `bass_2`") }
-  if reserved.has(name.text) {
+  if reserved.has(name.text) or Transformation.from_name(name.text) is not none {
     fail name.place.mistake("`{name.text}` is a word of the language, so it can't name a motif")
   }
 
@@ -86,7 +97,7 @@ fn Parser.phrase(edit self) -> Phrase {
 
 // A phrase may take many lines, and runs until the next statement begins.
 fn Parser.is_at_phrase_end(self) -> Bool {
-  @tokens.peek().text is "" | "play" or @tokens.peek(1).text == "="
+  @tokens.peek().text is "" | "," | ")" | "play" or @tokens.peek(1).text == "="
 }
 
 fn Parser.form(edit self, token: Token) -> Form {
@@ -96,8 +107,71 @@ fn Parser.form(edit self, token: Token) -> Form {
     return :note(read_pitch(Token { ..token, text: head }), @length(length, token.place))
   }
 
-  if is_name(token.text) { return :named(@look_up(token)) }
-  fail token.unexpected(an_item)
+  if Transformation.from_name(token.text) is some(which) { return @call(which, token.place) }
+  if not is_name(token.text) { fail token.unexpected(an_item) }
+  if @tokens.peek().text == "(" {
+    fail token.unexpected("`transpose`, `invert`, `reverse` or `layer` before `(`")
+  }
+
+  :named(@look_up(token))
+}
+
+// Keeps the parser and the evaluator well inside the stack.
+const deepest_nesting = 1000
+
+fn Parser.call(edit self, which: Transformation, place: Place) -> Form {
+  if @depth == deepest_nesting {
+    fail place.mistake("this is nested more than {deepest_nesting} deep; name an inner motif")
+  }
+
+  @depth += 1
+  @tokens.need("(")
+  subject = @phrase()
+  form: Form = match which {
+    :transpose => {
+      @tokens.need(",")
+      :transpose(subject, read_interval(edit @tokens))
+    }
+    :invert => {
+      @tokens.need(",")
+      @tokens.need("around")
+      :invert(subject, read_pitch(@tokens.read()))
+    }
+    :reverse => :reverse(subject)
+    :layer => {
+      var parts: List<Phrase> = [subject]
+      while @tokens.accept(",") { parts.push(@phrase()) }
+      :layer(parts)
+    }
+  }
+
+  @tokens.need(")")
+  @depth -= 1
+  form
+}
+
+// Reads an interval such as `down P5` or `up 2 letters 4 semitones`.
+fn read_interval(edit tokens: Tokens) -> Interval {
+  direction = tokens.read()
+  if direction.text is not "up" | "down" { fail direction.unexpected("`up` or `down`") }
+
+  size = if tokens.peek(1).text is "letter" | "letters" {
+    letters = read_count(edit tokens, "letter")
+    Interval { letters, semitones: read_count(edit tokens, "semitone") }
+  } else {
+    name = tokens.read()
+    Interval.parse_name(name.text)
+      else fail name.unexpected("an interval such as M3, P5 or `2 letters 4 semitones`")
+  }
+
+  if direction.text == "up" { size } else { size.opposite() }
+}
+
+fn read_count(edit tokens: Tokens, unit: Str) -> i32 {
+  number = tokens.read()
+  count = pitch.parse_signed(number.text) else fail number.unexpected("a number of {unit}s")
+  if not tokens.accept(unit) { tokens.need("{unit}s") }
+  count
 }
 
 fn Parser.look_up(self, name: Token) -> Size {

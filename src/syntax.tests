@@ -46,3 +46,38 @@ test "a bad note or length is a mistake" {
   expect mistake_in("play r:1/4294967297 r:1/4294967296")
     == "1:21: with this length, the beat is divided too finely to count exactly"
 }
+
+fn interval_in(text: Str) -> (Int, Int) {
+  :transpose(_, by) =
+    parse("play transpose(C4, {text})").play.items[0].form else panic("it's a call")
+  (by.letters, by.semitones)
+}
+
+test "an interval has a direction, and a name or both counts" {
+  expect interval_in("up m3") == (2, 3) and interval_in("down A4") == (-3, -6)
+  expect interval_in("down 1 letter 1 semitone") == (-1, -1)
+  expect interval_in("up 1 letters -2 semitones") == (1, -2)
+}
+
+test "a transformation needs all of its parts" {
+  expect mistake_in("play transpose(C4, M3)") == "1:20: expected `up` or `down`, but found `M3`"
+  expect mistake_in("play transpose(C4, up 4 semitones)")
+    == "1:23: expected an interval such as M3, P5 or `2 letters 4 semitones`, but found `4`"
+  expect mistake_in("play transpose(C4, up 2 letters)")
+    == "1:32: expected a number of semitones, but found `)`"
+  expect mistake_in("play invert(C4, D4)") == "1:17: expected `around`, but found `D4`"
+  expect mistake_in("play reverse C4") == "1:14: expected `(`, but found `C4`"
+  expect mistake_in("a = reverse(C4\nplay a") == "2:1: expected `)`, but found `play`"
+  expect mistake_in("play layer(C4,)") == "1:15: expected a note, a rest or a motif, but found `)`"
+  expect mistake_in("play repeat(C4)")
+    == "1:6: expected `transpose`, `invert`, `reverse` or `layer` before `(`, but found `repeat`"
+  expect mistake_in("layer = C4")
+    == "1:1: `layer` is a word of the language, so it can't name a motif"
+}
+
+test "nesting has a limit, which calls side by side don't use up" {
+  expect mistake_in("play {"reverse(".repeat(1000)}C4{")".repeat(1000)}") == "no mistake"
+  expect mistake_in("play {"reverse(C4) ".repeat(1001)}") == "no mistake"
+  expect mistake_in("play {"reverse(".repeat(1001)}C4")
+    == "1:8006: this is nested more than 1000 deep; name an inner motif"
+}
