@@ -1,12 +1,13 @@
 // Reads a script, and finds what each name stands for. It stops at the first mistake.
 import ./beats { Beats, Grid }
+import ./instrument { Range }
 import ./interval { Interval }
 import ./pitch { Pitch }
 import ./place { Place }
 import ./tokens { Token, Tokens }
 
 // A definition only uses the ones before it. Every length in the script falls on the grid.
-pub data Script { definitions: List<Definition>, play: Phrase, grid: Grid }
+pub data Script { definitions: List<Definition>, play: Phrase, range: Range?, grid: Grid }
 
 pub data Definition { name: Text, place: Place, phrase: Phrase }
 
@@ -36,7 +37,7 @@ type Parser {
 
 pub fn parse(text: Str) -> Script {
   var parser = Parser { tokens: Tokens(text) }
-  var play: Phrase? = none
+  var play: Phrase? = none, range: Range? = none
   while not parser.tokens.peek().is_end() {
     first = parser.tokens.read()
     if parser.tokens.accept("=") {
@@ -44,8 +45,11 @@ pub fn parse(text: Str) -> Script {
     } else if first.text == "play" {
       if play is not none { fail first.place.mistake("a script has only one `play`") }
       play = parser.phrase()
+    } else if first.text == "range" {
+      if range is not none { fail first.place.mistake("a script has only one `range`") }
+      range = read_range(edit parser.tokens, first.place)
     } else {
-      fail first.unexpected("`NAME =` or `play`")
+      fail first.unexpected("`NAME =`, `play` or `range`")
     }
   }
 
@@ -53,11 +57,12 @@ pub fn parse(text: Str) -> Script {
   Script {
     play: play else fail end.mistake("the script needs a `play`, as in `play C4 D4 E4`"),
     definitions: parser.definitions,
+    range,
     grid: parser.grid,
   }
 }
 
-const reserved: List<Text> = ["play", "r"]
+const reserved: List<Text> = ["play", "range", "r"]
 const name_characters = ascii_set_where(c => c is 'a'..='z' | 'A'..='Z' | '0'..='9' | '_')
 
 // Notes begin with a capital, so a name can't be taken for one.
@@ -97,7 +102,7 @@ fn Parser.phrase(edit self) -> Phrase {
 
 // A phrase may take many lines, and runs until the next statement begins.
 fn Parser.is_at_phrase_end(self) -> Bool {
-  @tokens.peek().text is "" | "," | ")" | "play" or @tokens.peek(1).text == "="
+  @tokens.peek().text is "" | "," | ")" | "play" | "range" or @tokens.peek(1).text == "="
 }
 
 fn Parser.form(edit self, token: Token) -> Form {
@@ -185,6 +190,14 @@ fn Parser.look_up(self, name: Token) -> Size {
 
     fail name.place.mistake("no motif named `{name.text}` is defined before this point{hint}")
   }
+}
+
+fn read_range(edit tokens: Tokens, place: Place) -> Range {
+  lowest = read_pitch(tokens.read())
+  tokens.need("to")
+  highest = read_pitch(tokens.read())
+  Range.between(lowest, highest)
+    else fail place.mistake("a range goes from its lowest note to its highest")
 }
 
 fn read_pitch(token: Token) -> Pitch {

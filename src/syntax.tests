@@ -36,7 +36,7 @@ test "a script plays one phrase" {
   expect mistake_in("play")
     == "1:5: expected a note, a rest or a motif, but found the end of the script"
   expect mistake_in("a =\nplay C4") == "2:1: expected a note, a rest or a motif, but found `play`"
-  expect mistake_in("C4 D4") == "1:1: expected `NAME =` or `play`, but found `C4`"
+  expect mistake_in("C4 D4") == "1:1: expected `NAME =`, `play` or `range`, but found `C4`"
 }
 
 test "a bad note or length is a mistake" {
@@ -80,4 +80,13 @@ test "nesting has a limit, which calls side by side don't use up" {
   expect mistake_in("play {"reverse(C4) ".repeat(1001)}") == "no mistake"
   expect mistake_in("play {"reverse(".repeat(1001)}C4")
     == "1:8006: this is nested more than 1000 deep; name an inner motif"
+}
+
+test "a script may give one range, anywhere" {
+  expect parse("play C4").range is none
+  expect parse("play C4 range G3 to A7").range
+    == Range { lowest: named("G3"), highest: named("A7") }
+  expect mistake_in("range C4 to C5\nrange C4 to C6") == "2:1: a script has only one `range`"
+  expect mistake_in("range C5 to C4") == "1:1: a range goes from its lowest note to its highest"
+  expect mistake_in("range C4 C5") == "1:10: expected `to`, but found `C5`"
 }

@@ -1,0 +1,36 @@
+// What an instrument can play.
+import ./motif { Note }
+import ./pitch { Pitch }
+
+// Both ends can be played. Only the key counts, so B#3 is inside a range that starts at C4.
+pub data Range { lowest: Pitch, highest: Pitch } where lowest.key() <= highest.key()
+
+// Returns none if the ends are the wrong way around.
+pub fn Range.between(lowest: Pitch, highest: Pitch) -> Range? {
+  if lowest.key() > highest.key() { return none }
+  Range { lowest, highest }
+}
+
+// Returns how many semitones the pitch is above the range, or a negative number if it's below, or
+// 0 if it's inside.
+pub fn Range.overshoot(self, pitch: Pitch) -> Int {
+  claim (result == 0) == (@lowest.key() <= pitch.key() <= @highest.key())
+  claim if result > 0 { pitch.key() - result == @highest.key() }
+  claim if result < 0 { pitch.key() - result == @lowest.key() }
+
+  pitch.key() - pitch.key().clamp(@lowest.key(), @highest.key())
+}
+
+pub fn Range.unplayable(self, notes: [Note]) -> List<Note> {
+  claim identical(
+    result,
+    notes.filter(note => note.pitch().key() < @lowest.key() or note.pitch().key() > @highest.key()),
+  )
+
+  // A piece that gets no report can be played from end to end.
+  claim if result.is_empty() {
+    every note in notes { @lowest.key() <= note.pitch().key() <= @highest.key() }
+  }
+
+  notes.filter(note => @overshoot(note.pitch()) != 0)
+}
