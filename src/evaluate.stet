@@ -9,7 +9,7 @@ type Scope { grid: Grid, defined: List<Motif> }
 pub fn piece(script: Script) -> Motif {
   var scope = Scope { grid: script.grid, defined: [] }
   for definition in script.definitions { scope.defined.push(scope.phrase(definition.phrase)) }
-  scope.phrase(script.play)
+  scope.phrase(script.play.phrase)
 }
 
 fn Scope.phrase(self, phrase: Phrase) -> Motif {

@@ -1,20 +1,24 @@
 // motif [SCRIPT]
 //
-// Runs a script, and prints the notes that it plays.
+// Runs a script, and prints the notes that it plays. It traces those that are out of range on
+// standard error.
 import cli
 import io
 import ./beats { Grid }
 import ./evaluate
+import ./instrument { Range }
 import ./listing
 import ./motif { Note }
 import ./place { Mistake }
-import ./syntax
+import ./syntax { Script }
+import ./tracing
 
 // Runs a motif script, or standard input if none is named, and prints a timed list of its notes.
 data Options { script: cli.File? }
 
 Options is cli.Cli { script as "SCRIPT" }
 
+const exit_unplayable = 1
 const exit_bad_input = 2
 const exit_lost_output = 3
 
@@ -30,6 +34,18 @@ fn report_mistake(file_name: Str, mistake: Mistake) -> u8 {
   exit_bad_input
 }
 
+fn check_range(notes: [Note], range: Range, script: Script, file_name: Str) -> u8 {
+  unplayable = range.unplayable(notes)
+  if unplayable.is_empty() { return 0 }
+
+  for note in unplayable {
+    io.print_error(tracing.explain(note, range, script, file_name))
+  }
+
+  io.print_error(tracing.summary(unplayable.size, notes.size, range))
+  exit_unplayable
+}
+
 fn run(file_name: Str, text: Str) -> u8 {
   script = syntax.parse(text) catch mistake { return report_mistake(file_name, mistake) }
   piece = evaluate.piece(script) catch mistake { return report_mistake(file_name, mistake) }
@@ -38,7 +54,8 @@ fn run(file_name: Str, text: Str) -> u8 {
     return io.report(exit_lost_output, "motif: the list is incomplete: {e}")
   }
 
-  0
+  range = script.range else return 0
+  check_range(notes, range, script, file_name)
 }
 
 fn main() -> u8 {

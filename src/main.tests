@@ -62,6 +62,56 @@ test "a pitch that is too far to hold is blamed on the step that makes it" with 
   })
 }
 
+test "an unplayable note is traced through every transformation" with scenarios {
+  script = """
+    range C4 to E6
+    theme = C5 E5
+    answer = reverse(transpose(theme, down P5))
+    play layer(theme, r invert(answer, around F5))
+    """
+  stderr = """
+    F6 at beat 2 is 1 semitone above the range C4 to E6
+      s.motif:2:9   in theme   C5  written
+      s.motif:3:18  in answer  F4  transposed down P5
+      s.motif:3:10  in answer  F4  reversed
+      s.motif:4:21  in play    F6  inverted around F5
+      s.motif:4:6   in play    F6  layered as part 2
+
+    1 of 4 notes is outside the range C4 to E6
+
+    """
+  with_tool(() => {
+    stdout = listed(["0 1 C5 72", "1 1 E5 76", "1 1 Db6 85", "2 1 F6 89"])
+    expect run_script(script) == CommandResult { exit_code: 1, stdout, stderr }
+  })
+}
+
+test "a note that was written out of range is reported each time that it's played" with scenarios {
+  stderr = """
+    Cb4 at beat 0 is 1 semitone below the range C4 to C5
+      s.motif:1:7  in low  Cb4  written
+
+    Cb4 at beat 1/2 is 1 semitone below the range C4 to C5
+      s.motif:1:7  in low  Cb4  written
+
+    D5 at beat 1 is 2 semitones above the range C4 to C5
+      s.motif:1:28  in play  D5  written
+
+    3 of 3 notes are outside the range C4 to C5
+
+    """
+  with_tool(() => {
+    expect run_script("low = Cb4:1/2 play low low D5 spare = C9 range C4 to C5").stderr == stderr
+  })
+}
+
+test "a note may leave the range and come back" with scenarios {
+  with_tool(() => {
+    expect run_script("range C4 to C5 play transpose(transpose(C5, up P15), down d23)")
+      == plays(["0 1 B#3 60"])
+  })
+}
+
 test "a script can come from standard input" with scenarios {
   with_tool(() => {
     expect run_command("", input: "play A4") == plays(["0 1 A4 69"])

@@ -1,6 +1,8 @@
 // A position in a script. Both numbers start at 1.
 pub data Place { line: Int, column: Int }
 
+pub Place is Ordered
+
 pub fn Place.text(self) -> Text { "{@line}:{@column}" }
 
 // Something wrong with a script, which stops it from being played.

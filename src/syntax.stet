@@ -7,7 +7,14 @@ import ./place { Place }
 import ./tokens { Token, Tokens }
 
 // A definition only uses the ones before it. Every length in the script falls on the grid.
-pub data Script { definitions: List<Definition>, play: Phrase, range: Range?, grid: Grid }
+pub data Script { definitions: List<Definition>, play: Definition, range: Range?, grid: Grid }
+
+// Returns the name of the definition that a note or a transformation is written in, or "play".
+pub fn Script.name_at(self, place: Place) -> Str {
+  begun = @definitions.partition_point(definition => definition.place < place)
+  latest = @definitions[..begun].last() else return @play.name
+  if latest.place < @play.place < place { @play.name } else { latest.name }
+}
 
 pub data Definition { name: Text, place: Place, phrase: Phrase }
 
@@ -37,14 +44,14 @@ type Parser {
 
 pub fn parse(text: Str) -> Script {
   var parser = Parser { tokens: Tokens(text) }
-  var play: Phrase? = none, range: Range? = none
+  var play: Definition? = none, range: Range? = none
   while not parser.tokens.peek().is_end() {
     first = parser.tokens.read()
     if parser.tokens.accept("=") {
       parser.define(first)
     } else if first.text == "play" {
       if play is not none { fail first.place.mistake("a script has only one `play`") }
-      play = parser.phrase()
+      play = Definition { name: "play", place: first.place, phrase: parser.phrase() }
     } else if first.text == "range" {
       if range is not none { fail first.place.mistake("a script has only one `range`") }
       range = read_range(edit parser.tokens, first.place)

@@ -11,7 +11,7 @@ test "a phrase runs over lines until the next statement" {
   expect script.definitions[0].phrase.items.size == 2
   expect script.definitions[1].phrase.items.map(item => item.form)
     == [Form.named(0), Form.note(named("Eb4"), Beats { numerator: 2, denominator: 3 })]
-  expect script.play.items.map(item => item.form) == [Form.named(1), Form.named(0)]
+  expect script.play.phrase.items.map(item => item.form) == [Form.named(1), Form.named(0)]
   expect script.grid.ticks_per_beat == 6
 }
 
@@ -49,7 +49,7 @@ test "a bad note or length is a mistake" {
 
 fn interval_in(text: Str) -> (Int, Int) {
   :transpose(_, by) =
-    parse("play transpose(C4, {text})").play.items[0].form else panic("it's a call")
+    parse("play transpose(C4, {text})").play.phrase.items[0].form else panic("it's a call")
   (by.letters, by.semitones)
 }
 
