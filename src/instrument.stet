@@ -11,6 +11,20 @@ pub fn Range.between(lowest: Pitch, highest: Pitch) -> Range? {
   Range { lowest, highest }
 }
 
+// On the command line, a range is one word, such as C4..C6.
+pub Range is Shown {
+  fn text(self) -> Text { "{@lowest.text()}..{@highest.text()}" }
+}
+
+pub Range is FromText {
+  misfit = "must be a low note and a high one, as in C4..C6"
+
+  fn read(text: Str) -> Range? {
+    (lowest, highest) = text.cut_text("..")
+    Range.between(try Pitch.parse(lowest), try Pitch.parse(try highest))
+  }
+}
+
 // Returns how many semitones the pitch is above the range, or a negative number if it's below, or
 // 0 if it's inside.
 pub fn Range.overshoot(self, pitch: Pitch) -> Int {

@@ -1,4 +1,4 @@
-// motif [SCRIPT]
+// motif [--range LOW..HIGH] [SCRIPT]
 //
 // Runs a script, and prints the notes that it plays. It traces those that are out of range on
 // standard error.
@@ -14,9 +14,12 @@ import ./syntax { Script }
 import ./tracing
 
 // Runs a motif script, or standard input if none is named, and prints a timed list of its notes.
-data Options { script: cli.File? }
+data Options {
+  script: cli.File?,
+  range: Range?,  // check against this range, such as C4..C6, in place of the script's
+}
 
-Options is cli.Cli { script as "SCRIPT" }
+Options is cli.Cli { script as "SCRIPT", range as "--range LOW..HIGH" }
 
 const exit_unplayable = 1
 const exit_bad_input = 2
@@ -46,7 +49,7 @@ fn check_range(notes: [Note], range: Range, script: Script, file_name: Str) -> u
   exit_unplayable
 }
 
-fn run(file_name: Str, text: Str) -> u8 {
+fn run(file_name: Str, text: Str, other_range: Range?) -> u8 {
   script = syntax.parse(text) catch mistake { return report_mistake(file_name, mistake) }
   piece = evaluate.piece(script) catch mistake { return report_mistake(file_name, mistake) }
   notes = listing.in_playing_order(piece)
@@ -54,7 +57,7 @@ fn run(file_name: Str, text: Str) -> u8 {
     return io.report(exit_lost_output, "motif: the list is incomplete: {e}")
   }
 
-  range = script.range else return 0
+  range = other_range else script.range else return 0
   check_range(notes, range, script, file_name)
 }
 
@@ -66,5 +69,5 @@ fn main() -> u8 {
   }
 
   text = bytes.utf8() else return io.report(exit_bad_input, "motif: {file_name} isn't UTF-8 text")
-  run(file_name, text)
+  run(file_name, text, options.range)
 }

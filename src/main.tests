@@ -112,6 +112,21 @@ test "a note may leave the range and come back" with scenarios {
   })
 }
 
+test "--range takes the place of the script's range" with scenarios {
+  with_tool(() => {
+    expect run_script("range C4 to C5 play G3", "--range G3..A7") == plays(["0 1 G3 55"])
+    narrower = run_script("range C2 to C5 play G3", "--range C4..C5")
+    expect narrower.exit_code == 1
+    expect narrower.stderr.ends_with("1 of 1 note is outside the range C4 to C5\n")
+    expect run_script("play C0", "--range C-1..B-1").exit_code == 1
+    for bad in ["C5..C4", "C4", "C4..", "low..high"] {
+      refused = run_script("play C4", "--range {bad}")
+      expect refused.exit_code == 2 and refused.stdout == ""
+      expect refused.stderr.contains("must be a low note and a high one, as in C4..C6")
+    }
+  })
+}
+
 test "a script can come from standard input" with scenarios {
   with_tool(() => {
     expect run_command("", input: "play A4") == plays(["0 1 A4 69"])
