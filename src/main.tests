@@ -1,5 +1,6 @@
 // These tests run the real main on a simulated machine.
 import server/scenarios { CommandResult, run_command, start_command, write_file }
+import ./model { Move }
 
 fn with_tool(scene: fn()) { scenarios.run(main, autostart: false, scene) }
 
@@ -161,5 +162,24 @@ test "a reader that goes away ends the tool with 141" with scenarios {
     process = start_command("s.motif")
     process.close_output()
     expect process.wait_for_exit(1m) == 141
+  })
+}
+
+// Returns the script's line and the note from each indented line of the traces.
+fn traced(stderr: Str) -> List<(Int, Text)> {
+  stderr.lines().filter_map(line => {
+    [place, "in", _, note, ..] =
+      (try line.strip_prefix("  s.motif:")).words().list() else return none
+    (try place.cut(':').0.to_int(), "{note}")
+  })
+}
+
+test "the list and the traces match the model's" (moves: [Move; 12]) with scenarios {
+  predicted = model.predict(moves)
+  with_tool(() => {
+    outcome = run_script(predicted.script)
+    expect outcome.stdout == predicted.stdout
+    expect traced(outcome.stderr) == predicted.traces
+    expect outcome.exit_code == if predicted.traces.is_empty() { 0 } else { 1 }
   })
 }
