@@ -4,6 +4,7 @@
 // standard error.
 import cli
 import io
+import printf
 import ./beats { Grid }
 import ./evaluate
 import ./instrument { Range }
@@ -33,7 +34,9 @@ fn print_notes(notes: [Note], grid: Grid) {
 }
 
 fn report_mistake(file_name: Str, mistake: Mistake) -> u8 {
-  io.print_error("{file_name}:{mistake.place.text()}: {mistake.message}")
+  // The message may quote any part of the script.
+  message = printf.replace_control_chars(mistake.message)
+  io.print_error("{file_name}:{mistake.place.text()}: {message}")
   exit_bad_input
 }
 

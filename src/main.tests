@@ -183,3 +183,36 @@ test "the list and the traces match the model's" (moves: [Move; 12]) with scenar
     expect outcome.exit_code == if predicted.traces.is_empty() { 0 } else { 1 }
   })
 }
+
+test "a script can't send escape codes to the terminal" with scenarios {
+  with_tool(() => {
+    expect run_script("play \u{1b}[8mx")
+      == refuses("s.motif:1:6: expected a note, a rest or a motif, but found `\u{fffd}[8mx`")
+  })
+}
+
+const every_feature = """
+  range C4 to C6 // flute
+  a = C[7#]4:3/2 r:1/3 Bb-1
+  b = transpose(invert(a, around F#4), down 2 letters 4 semitones)
+  play reverse(layer(a, transpose(b, up m10)))
+  """
+
+test "a damaged script is played, or refused with one place and no notes" (
+  position: u16,
+  removed: u8,
+  inserted: Text,
+) with scenarios {
+  start = Int(position) % every_feature.size
+  end = min(start + Int(removed) % 8, every_feature.size)
+  with_tool(() => {
+    outcome = run_script("{every_feature[..start]}{inserted}{every_feature[end..]}")
+    if outcome.exit_code == 2 {
+      expect outcome.stdout == "" and outcome.stderr.lines().size == 1
+      expect outcome.stderr.starts_with("s.motif:")
+    } else {
+      expect outcome.stdout.starts_with(listed([]))
+      expect outcome.exit_code == if outcome.stderr == "" { 0 } else { 1 }
+    }
+  })
+}
