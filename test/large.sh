@@ -1,0 +1,35 @@
+#!/bin/sh
+# Runs scripts far larger than a composer would write through the built program, $PROGRAM.
+set -eu
+
+# Each motif is twice as long as the one before, which makes 2^20 notes.
+awk 'BEGIN {
+  print "range C4 to C6\nm0 = C4:1/3 F#4:1/5"
+  for (i = 1; i < 20; i++) printf "m%d = m%d reverse(invert(m%d, around E4))\n", i, i - 1, i - 1
+  print "play m19"
+}' > wide.motif
+"$PROGRAM" wide.motif > out
+test "$(wc -l < out)" -eq 1048577
+test "$(tail -n 1 out | tr '\t' ' ')" = '4194299/15 1/3 G#4 68'
+
+# One note goes through 100,000 transpositions, and its trace has them all.
+awk 'BEGIN {
+  print "range C4 to C6\nm0 = C4"
+  for (i = 1; i <= 100000; i++) printf "m%d = transpose(m%d, up A1)\n", i, i - 1
+  print "play m100000"
+}' > long.motif
+code=0
+"$PROGRAM" long.motif > out 2> err || code=$?
+test "$code" -eq 1
+test "$(tail -n 1 out | tr '\t' ' ')" = '0 1 C[100000#]4 100060'
+test "$(grep -c 'transposed up A1' err)" -eq 100000
+
+# The deepest nesting that's allowed fits on the stack.
+awk 'BEGIN {
+  printf "play "
+  for (i = 0; i < 1000; i++) printf "layer(D4, "
+  printf "C4"
+  for (i = 0; i < 1000; i++) printf ")"
+}' > deep.motif
+"$PROGRAM" deep.motif > out
+test "$(wc -l < out)" -eq 1002
