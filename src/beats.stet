@@ -31,6 +31,9 @@ pub fn Grid.refined(self, length: Beats) -> Grid? {
 pub fn Grid.ticks(self, length: Beats) -> Ticks? {
   require @ticks_per_beat % length.denominator == 0
 
+  claim (result is none)
+    == (length.numerator * (@ticks_per_beat / length.denominator) > Int.max_value())
+
   // Nothing is rounded.
   claim if result is some(ticks) {
     ticks * length.denominator == length.numerator * @ticks_per_beat

@@ -2,7 +2,7 @@
 import ./interval { Interval }
 import ./pitch { Pitch }
 import ./place { Place }
-import ./trail { Step, Trail }
+import ./trail { Change, Step, Trail }
 
 pub type Ticks = Int where it >= 0
 
@@ -70,18 +70,22 @@ spec fn all_carried(later: [Note], notes: [Note], step: Step) -> Bool {
     and every at, note in notes { is_carried(later[at], note, step, note.start) }
 }
 
+// Says that the change takes one of the notes beyond what a Pitch can hold.
+spec fn overflows(notes: [Note], change: Change) -> Bool {
+  any note in notes {
+    every to: Pitch { not trail.explains(change, note.pitch(), to) }
+  }
+}
+
 fn carry_all(notes: [Note], step: Step) -> List<Note> {
   claim if succeeds { all_carried(result, notes, step) }
-  claim if fails {
-    any note in notes {
-      every to: Pitch { not trail.explains(step.change, note.pitch(), to) }
-    }
-  }
+  claim if fails { overflows(notes, step.change) }
 
   notes.map(note => Note { ..note, trail: trail.extend(note.trail, step) else fail Overflow.pitch })
 }
 
 pub fn Motif.transposed(self, by: Interval, place: Place) -> Motif {
+  claim if fails { overflows(@notes, :transposed(by)) }
   claim if succeeds {
     result.length == @length
       and all_carried(result.notes, @notes, Step { change: :transposed(by), place })
@@ -91,6 +95,7 @@ pub fn Motif.transposed(self, by: Interval, place: Place) -> Motif {
 }
 
 pub fn Motif.inverted(self, axis: Pitch, place: Place) -> Motif {
+  claim if fails { overflows(@notes, :inverted(axis)) }
   claim if succeeds {
     result.length == @length
       and all_carried(result.notes, @notes, Step { change: :inverted(axis), place })
@@ -104,7 +109,7 @@ pub fn Motif.inverted(self, axis: Pitch, place: Place) -> Motif {
 pub fn Motif.reversed(self, place: Place) -> Motif {
   claim result.length == @length and result.notes.size == @notes.size
   claim every at, note in @notes {
-    is_carried(result.notes[at], note, Step { change: :reversed, place }, @length - note.end())
+    is_carried(result.notes[at], note, Step { change: :reversed, place }, @length - end_of(note))
   }
 
   step = Step { change: :reversed, place }
@@ -119,13 +124,18 @@ pub proof fn reversal_keeps_parts_aligned(motif: Motif, place: Place, first: Siz
 
   spec (a, b) = (motif.notes[first], motif.notes[second])
   spec backward = motif.reversed(place).notes
-  claim backward[first].end() - backward[second].end() == b.start - a.start
-  claim backward[first].start - backward[second].end() == b.start - a.end()
+  claim end_of(backward[first]) - end_of(backward[second]) == b.start - a.start
+  claim backward[first].start - end_of(backward[second]) == b.start - end_of(a)
   claim overlap(backward[first], backward[second]) == overlap(a, b)
 }
 
+// The claims don't use `Note.end`, so that a slip in it can't change them too.
+spec fn end_of(note: Note) -> Int { note.start + note.length }
+
 // Returns how long two notes sound together.
-spec fn overlap(a: Note, b: Note) -> Int { max(0, min(a.end(), b.end()) - max(a.start, b.start)) }
+spec fn overlap(a: Note, b: Note) -> Int {
+  max(0, min(end_of(a), end_of(b)) - max(a.start, b.start))
+}
 
 // Sounds `part` together with this motif, from its start. `number` names the part in its trails.
 pub fn Motif.layer(edit self, part: Motif, number: Int, place: Place) {
