@@ -21,3 +21,13 @@
 6. The report on an unplayable note shows the note that I wrote and every transformation that
    carried it there, in order.
 7. A script with a mistake gives me the place of the mistake, and never a list of notes.
+
+## Other rules
+- Only a script's first mistake is reported. One in a motif that is never played still counts.
+- `play`, `range`, `r`, `transpose`, `invert`, `reverse` and `layer` can't name a motif.
+- Parts that sound the same key at the same time each keep their note, in the order of the parts.
+- A note that is played several times out of range is traced each time.
+- Rests aren't listed, so a piece of only rests prints just the heading.
+- A trace gives an interval by its name, however the script wrote it, or by its counts if it is
+  more than once augmented or diminished.
+- An interval's counts may be negative, as in `up 1 letter -1 semitones`, and `down` negates both.

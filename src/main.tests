@@ -216,3 +216,23 @@ test "a damaged script is played, or refused with one place and no notes" (
     }
   })
 }
+
+const canon: [u8] = embed "../examples/canon.motif"
+
+test "the README's example has one note that is too low" with scenarios {
+  stderr = """
+    Bb3 at beat 5 is 2 semitones below the range C4 to C7
+      canon:4:28  in theme   A5   written
+      canon:5:10  in answer  E5   transposed down P4
+      canon:6:10  in mirror  Bb3  inverted around G4
+      canon:9:6   in play    Bb3  reversed
+
+    1 of 12 notes is outside the range C4 to C7
+
+    """
+  with_tool(() => {
+    write_file("canon", canon)
+    expect run_command("canon").stderr == stderr
+    expect run_command("--range G3..A7 canon").exit_code == 0
+  })
+}
