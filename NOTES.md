@@ -24,6 +24,7 @@
 
 ## Other rules
 - Only a script's first mistake is reported. One in a motif that is never played still counts.
+- A line, and so a comment, ends at LF, CR LF or a lone CR.
 - `play`, `range`, `r`, `transpose`, `invert`, `reverse` and `layer` can't name a motif.
 - Parts that sound the same key at the same time each keep their note, in the order of the parts.
 - A note that is played several times out of range is traced each time.

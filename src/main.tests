@@ -128,6 +128,12 @@ test "--range takes the place of the script's range" with scenarios {
   })
 }
 
+test "a lone carriage return ends a comment" with scenarios {
+  with_tool(() => {
+    expect run_script("play C4 // c\rD4") == plays(["0 1 C4 60", "1 1 D4 62"])
+  })
+}
+
 test "a script can come from standard input" with scenarios {
   with_tool(() => {
     expect run_command("", input: "play A4") == plays(["0 1 A4 69"])

@@ -12,16 +12,30 @@ pub fn Token.unexpected(self, wanted: Str) -> Mistake {
   @place.mistake("expected {wanted}, but found {found}")
 }
 
-const spaces = ascii_set(" \t\r")
+const line_ends = ascii_set("\r\n")
+const spaces = ascii_set(" \t")
 const punctuation = ascii_set("(),=")
-const word_ends = ascii_set(" \t\r(),=")
+const word_ends = ascii_set(" \t(),=")
+
+// Splits at LF, CR LF or a lone CR. `Str.lines` leaves a lone CR in its line, where a comment would
+// run on past it and swallow the notes that follow.
+fn split_lines(script: Str) -> List<Str> {
+  var lines = List<Str>(), rest = script
+  while rest.find_in(line_ends) is some(end) {
+    lines.push(rest[..end])
+    rest = rest[end..].strip_prefix("\r\n") else rest[end + 1..]
+  }
+
+  lines.push(rest)
+  lines
+}
 
 // A script's tokens, and how many have been read.
 pub type Tokens { all: List<Token>, next: Size }
 
 pub fn Tokens.new(script: Str) -> Tokens {
   var all = List<Token>(), end = Place { line: 1, column: 1 }
-  for index, line in script.trim_prefix("\u{feff}").lines() {
+  for index, line in split_lines(script.trim_prefix("\u{feff}")) {
     (code, _) = line.cut_text("//")
 
     // Columns can count bytes, because the first word that isn't ASCII is already a mistake.

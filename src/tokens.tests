@@ -12,6 +12,12 @@ test "comments, blank lines, CR LF and a byte-order mark are skipped" {
   expect listed("") == "@1:1"
 }
 
+test "every kind of line break ends a comment, and counts as one line" {
+  (first, second) = (each("\n", "\r\n", "\r"), each("\n", "\r\n", "\r"))
+  expect listed("C4 // c{first}D4{second} E4") == "C4@1:1 D4@2:1 E4@3:2 @3:4"
+  expect listed("C4{first}{first}D4 //{second}") == "C4@1:1 D4@3:1 @3:3"
+}
+
 test "reading stops at the end" {
   var tokens = Tokens("play C4")
   expect tokens.peek(5).is_end() and tokens.accept("play") and not tokens.accept("play")
