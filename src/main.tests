@@ -1,6 +1,6 @@
 // These tests run the real main on a simulated machine.
 import server/scenarios { CommandResult, run_command, start_command, write_file }
-import ./model { Move }
+import ./model { Definitions, Prediction }
 
 fn with_tool(scene: fn()) { scenarios.run(main, autostart: false, scene) }
 
@@ -171,23 +171,20 @@ test "a reader that goes away ends the tool with 141" with scenarios {
   })
 }
 
-// Returns the script's line and the note from each indented line of the traces.
-fn traced(stderr: Str) -> List<(Int, Text)> {
-  stderr.lines().filter_map(line => {
-    [place, "in", _, note, ..] =
-      (try line.strip_prefix("  s.motif:")).words().list() else return none
-    (try place.cut(':').0.to_int(), "{note}")
-  })
+fn expect_as_predicted(predicted: Prediction) {
+  outcome = run_script(predicted.script)
+  expect outcome.stdout == predicted.stdout
+  expect outcome.stderr == predicted.stderr
+  expect outcome.exit_code == if predicted.stderr == "" { 0 } else { 1 }
 }
 
-test "the list and the traces match the model's" (moves: [Move; 12]) with scenarios {
-  predicted = model.predict(moves)
-  with_tool(() => {
-    outcome = run_script(predicted.script)
-    expect outcome.stdout == predicted.stdout
-    expect traced(outcome.stderr) == predicted.traces
-    expect outcome.exit_code == if predicted.traces.is_empty() { 0 } else { 1 }
-  })
+test "the list and the traces match the model's" (seed: u32, definitions: Definitions)
+    with scenarios {
+  with_tool(() => expect_as_predicted(model.predict(seed, definitions)))
+}
+
+test "they match on the scripts that are known to use the whole language" with scenarios {
+  with_tool(() => for predicted in model.samples() { expect_as_predicted(predicted) })
 }
 
 test "a script can't send escape codes to the terminal" with scenarios {

@@ -1,5 +1,7 @@
-// A slow model of the language, which shares no code with the interpreter. It finds a pitch on the
-// line of fifths, as musicians do, and not by letters and semitones. Its ticks are sixtieths.
+// A slow model of the language, which shares no code with the interpreter. It writes a random
+// script, and works out as it goes all that the tool should print. It finds a pitch on the line of
+// fifths, as musicians do, and not by letters and semitones. Its ticks are sixtieths.
+import random
 
 // A pitch, as its distance from C4, or an interval.
 data Tone { fifths: Int, octaves: Int }
@@ -7,6 +9,12 @@ data Tone { fifths: Int, octaves: Int }
 fn Tone.letters(self) -> Int { 4 * @fifths + 7 * @octaves }
 
 fn Tone.semitones(self) -> Int { 7 * @fifths + 12 * @octaves }
+
+fn Tone.plus(self, other: Tone) -> Tone {
+  Tone { fifths: @fifths + other.fifths, octaves: @octaves + other.octaves }
+}
+
+fn Tone.negated(self) -> Tone { Tone { fifths: -@fifths, octaves: -@octaves } }
 
 fn Tone.name(self) -> Text {
   letter = ["F", "C", "G", "D", "A", "E", "B"][(@fifths + 1).floor_mod(7)]
@@ -16,31 +24,37 @@ fn Tone.name(self) -> Text {
   "{letter}{signs}{4 + @letters().floor_div(7)}"
 }
 
-type Fifths = Int where -12 <= it <= 12
-type Octaves = Int where -1 <= it <= 1
-type Small = Int where 1 <= it <= 6
+fn Tone.interval_name(self) -> Text {
+  signs = (@fifths.abs() + 1) / 7
+  quality: Text = match @fifths {
+    -1..=1 => "P"
+    2..=5 => "M"
+    -5..=-2 => "m"
+    else => (if @fifths > 0 { "A" } else { "d" }).repeat(signs)
+  }
 
-// A tone that is near middle C, whatever its accidentals.
-pub data Near { fifths: Fifths, octaves: Octaves }
-
-fn Near.tone(self) -> Tone {
-  Tone { fifths: @fifths, octaves: @octaves - @fifths * 7 / 12 }
+  "{quality}{@letters() + 1}"
 }
 
-// Each move defines a motif from the latest one. A Small that names another counts back from there.
-pub type Move =
-  | add_note(Near, Small, Small)
-  | add_rest(Small, Small)
-  | add_motif(Small)
-  | layer_with(Small)
-  | transpose(Near)
-  | invert(Near)
-  | reverse
+fn counted(count: Int, unit: Str) -> Text { "{count} {unit}{if count == 1 { "" } else { "s" }}" }
 
-// `past` has the script's line, and the note's name after it, for each thing that happened to it.
-data Sound { from: Int, to: Int, tone: Tone, past: List<(Int, Text)> }
+// Returns the words that a trace has for the interval, however the script wrote it.
+fn Tone.as_traced(self) -> Text {
+  is_down = @letters() < 0 or (@letters() == 0 and @semitones() < 0)
+  (direction, size) = if is_down { ("down", @negated()) } else { ("up", self) }
+  if size.fifths.abs() <= 12 { return "{direction} {size.interval_name()}" }
+  "{direction} {counted(size.letters(), "letter")} {counted(size.semitones(), "semitone")}"
+}
 
-data Music { sounds: List<Sound>, length: Int }
+// Where something is written: its line and column, and the name of its statement.
+data Source { place: Text, owner: Text }
+
+// One line of a trace.
+data Event { source: Source, note: Text, words: Text }
+
+data Sound { from: Int, to: Int, tone: Tone, past: List<Event> }
+
+data Music { sounds: List<Sound> = [], length: Int = 0 }
 
 fn Music.then(self, next: Music) -> Music {
   later =
@@ -48,74 +62,163 @@ fn Music.then(self, next: Music) -> Music {
   Music { sounds: @sounds + later, length: @length + next.length }
 }
 
-fn Music.changed(self, line: Int, change: fn(Sound) -> Sound) -> Music {
+fn Music.changed(self, source: Source, words: Str, change: fn(Sound) -> Sound) -> Music {
   var sounds = @sounds.map(sound => change(sound))
-  for edit sound in sounds { sound.past.push((line, sound.tone.name())) }
+  for edit sound in sounds {
+    sound.past.push(Event { source, note: sound.tone.name(), words })
+  }
+
   Music { sounds, length: @length }
 }
 
-// Returns the phrase for a move on this line of the script, and what it should sound like.
-fn apply(move: Move, earlier: [Music]) -> (Text, Music) {
-  line = earlier.size + 1
-  latest = earlier[earlier.size - 1]
-  name = "m{earlier.size - 1}"
-  match move {
-    :add_note(near, top, bottom) => {
-      (tone, length) = (near.tone(), 60 * top / bottom)
-      sound = Sound { from: 0, to: length, tone, past: [(line, tone.name())] }
-      ("{name} {tone.name()}:{top}/{bottom}", latest.then(Music { sounds: [sound], length }))
-    }
-    :add_rest(top, bottom) =>
-      ("{name} r:{top}/{bottom}", latest.then(Music { sounds: [], length: 60 * top / bottom }))
-    :add_motif(back) => {
-      other = (earlier.size - back).floor_mod(earlier.size)
-      ("{name} m{other}", latest.then(earlier[other]))
-    }
-    :layer_with(back) => {
-      other = (earlier.size - back).floor_mod(earlier.size)
-      both = Music {
-        sounds: earlier[other].sounds + latest.sounds,
-        length: max(earlier[other].length, latest.length),
-      }
+// Writes a script a word at a time. `owner` names the statement that it's in the middle of.
+type Composer {
+  rng: random.Rng,
+  script: Text = "",
+  line: Int = 1,
+  column: Int = 1,
+  owner: Text = "",
+  motifs: List<Music> = [],
+}
 
-      ("layer(m{other}, {name})", both.changed(line, sound => sound))
-    }
-    :transpose(near) => {
-      by = near.tone()
-      moved = latest.changed(line, sound => Sound {
-        ..sound,
-        tone: Tone {
-          fifths: sound.tone.fifths + by.fifths,
-          octaves: sound.tone.octaves + by.octaves,
-        },
-      })
+// Writes a word, after any kind of gap, and returns where it is.
+fn Composer.write(edit self, word: Str) -> Source {
+  is_punctuation = word is "(" | ")" | "," | "="
+  gap = match @rng.below(16) {
+    0 => ["\n", "\r\n", "\r", " // C9 thème\n", "// r\r"][@rng.below(5)]
+    1 => "\t "
+    else => if is_punctuation or @script.ends_with("(") { "" } else { " " }
+  }
 
-      ("transpose({name}, up {by.letters()} letters {by.semitones()} semitones)", moved)
-    }
-    :invert(near) => {
-      axis = near.tone()
-      moved = latest.changed(line, sound => Sound {
-        ..sound,
-        tone: Tone {
-          fifths: 2 * axis.fifths - sound.tone.fifths,
-          octaves: 2 * axis.octaves - sound.tone.octaves,
-        },
-      })
+  if gap.has('\n') or gap.has('\r') {
+    (@line, @column) = (@line + 1, 1)
+  } else {
+    @column += gap.size
+  }
 
-      ("invert({name}, around {axis.name()})", moved)
-    }
-    :reverse => {
-      end = latest.length
-      (
-        "reverse({name})",
-        latest.changed(line, sound => Sound {
-          ..sound,
-          from: end - sound.to,
-          to: end - sound.from,
-        }),
-      )
+  source = Source { place: "{@line}:{@column}", owner: @owner }
+  @script.add("{gap}{word}")
+  @column += word.size
+  source
+}
+
+fn Composer.write_all(edit self, words: Str) {
+  for word in words.words() { _ = @write(word) }
+}
+
+// Returns a tone that is near middle C. Half of them have few accidentals, so that unisons occur.
+fn Composer.tone(edit self) -> Tone {
+  reach = if @rng.chance(0.5) { 2 } else { 15 }
+  fifths = @rng.between(-reach, reach)
+  Tone { fifths, octaves: @rng.between(-1, 1) - fifths * 7 / 12 }
+}
+
+// Returns what follows a note or a rest, and how long that is.
+fn Composer.length(edit self) -> (Text, Int) {
+  (top, bottom) = (@rng.between(1, 6), @rng.between(1, 6))
+  match @rng.below(4) {
+    0 => ("", 60)
+    1 => (":{top}", 60 * top)
+    else => (":{top}/{bottom}", 60 * top / bottom)
+  }
+}
+
+// `depth` is how many more calls may nest.
+fn Composer.phrase(edit self, depth: Int) -> Music {
+  var music = Music {}
+  for _ in 0..@rng.between(1, 3) {
+    music =
+      music.then(if depth > 0 and @rng.chance(0.4) { @call(depth - 1) } else { @plain_item() })
+  }
+
+  music
+}
+
+// Longer motifs aren't used again, or a script could grow without bound.
+const longest_reused = 40
+
+fn Composer.plain_item(edit self) -> Music {
+  if @motifs.size > 0 and @rng.chance(0.5) {
+    chosen = if @rng.chance(0.5) { @motifs.size - 1 } else { @rng.below(@motifs.size) }
+    if @motifs[chosen].sounds.size <= longest_reused {
+      @write_all("m{chosen}")
+      return @motifs[chosen]
     }
   }
+
+  (suffix, length) = @length()
+  if @rng.chance(0.25) {
+    @write_all("r{suffix}")
+    return Music { length }
+  }
+
+  tone = @tone()
+  written = Event { source: @write("{tone.name()}{suffix}"), note: tone.name(), words: "written" }
+  Music { sounds: [Sound { from: 0, to: length, tone, past: [written] }], length }
+}
+
+type Call = transpose | invert | reverse | layer
+
+fn Composer.call(edit self, depth: Int) -> Music {
+  which = Call.all[@rng.below(Call.all.size)]
+  source = @write(which.name)
+  @write_all("(")
+  subject = @phrase(depth)
+  music = match which {
+    :transpose => {
+      by = @tone()
+      @write_interval(by)
+      subject.changed(source, "transposed {by.as_traced()}", sound => Sound {
+        ..sound,
+        tone: sound.tone.plus(by),
+      })
+    }
+    :invert => {
+      axis = @tone()
+      @write_all(", around {axis.name()}")
+      subject.changed(source, "inverted around {axis.name()}", sound => Sound {
+        ..sound,
+        tone: axis.plus(axis).plus(sound.tone.negated()),
+      })
+    }
+    :reverse => subject.changed(source, "reversed", sound => Sound {
+      ..sound,
+      from: subject.length - sound.to,
+      to: subject.length - sound.from,
+    })
+    :layer => {
+      var together = subject.changed(source, "layered as part 1", sound => sound)
+      for number in 2..=@rng.between(1, 4) {
+        @write_all(",")
+        part = @phrase(depth).changed(source, "layered as part {number}", sound => sound)
+        together = Music {
+          sounds: together.sounds + part.sounds,
+          length: max(together.length, part.length),
+        }
+      }
+
+      together
+    }
+  }
+
+  @write_all(")")
+  music
+}
+
+// Writes the interval in either direction, by its name or by its counts.
+fn Composer.write_interval(edit self, by: Tone) {
+  (direction, size) = if @rng.chance(0.5) { ("up", by) } else { ("down", by.negated()) }
+  if size.letters() >= 0 and @rng.chance(0.7) {
+    @write_all(", {direction} {size.interval_name()}")
+  } else {
+    @write_all(", {direction} {size.letters()} letters {counted(size.semitones(), "semitone")}")
+  }
+}
+
+fn Composer.statement(edit self, name: Str) -> Music {
+  @owner = name
+  @write_all(if name == "play" { "play" } else { "{name} =" })
+  @phrase(@rng.between(0, 3))
 }
 
 fn in_beats(sixtieths: Int) -> Text {
@@ -125,27 +228,96 @@ fn in_beats(sixtieths: Int) -> Text {
   if denominator == 1 { "{numerator}" } else { "{numerator}/{denominator}" }
 }
 
-// `traces` has the line and the note of each line of each trace, one after another.
-pub data Prediction { script: Text, stdout: Text, traces: List<(Int, Text)> }
-
-pub fn predict(moves: [Move]) -> Prediction {
-  first = Sound { from: 0, to: 60, tone: Tone { fifths: 0, octaves: 0 }, past: [(1, "C4")] }
-  var script = "m0 = C4\n", motifs: List<Music> = [Music { sounds: [first], length: 60 }]
-  for move in moves {
-    (phrase, music) = apply(move, motifs)
-    script.add("m{motifs.size} = {phrase}\n")
-    motifs.push(music)
-  }
-
-  script.add("play m{moves.size}\nrange G3 to G4\n")
-  var stdout = "start\tlength\tnote\tkey\n", traces = List<(Int, Text)>()
-  for sound in motifs[moves.size].sounds.sorted_by(each => (each.from, each.tone.semitones())) {
-    key = 60 + sound.tone.semitones()
-    stdout.add(
-      "{in_beats(sound.from)}\t{in_beats(sound.to - sound.from)}\t{sound.tone.name()}\t{key}\n"
+// Returns the lines of a trace, with each column as wide as its widest cell.
+fn trace_lines(past: [Event]) -> Text {
+  place_width = past.map(event => event.source.place.size).max() else 0
+  owner_width = past.map(event => event.source.owner.size).max() else 0
+  note_width = past.map(event => event.note.size).max() else 0
+  var lines = ""
+  for event in past {
+    lines.add(
+      "  s.motif:{event.source.place.pad_end(place_width)}  in {event.source.owner.pad_end(owner_width)}"
     )
-    if key < 55 or key > 67 { traces.extend(sound.past) }
+    lines.add("  {event.note.pad_end(note_width)}  {event.words}\n")
   }
 
-  Prediction { script, stdout, traces }
+  lines
+}
+
+// Returns all that standard error should have.
+fn report(sounds: [Sound], lowest: Tone, highest: Tone) -> Text {
+  range = "the range {lowest.name()} to {highest.name()}"
+  var text = "", outside = 0
+  for sound in sounds {
+    below = lowest.semitones() - sound.tone.semitones()
+    above = sound.tone.semitones() - highest.semitones()
+    if below <= 0 and above <= 0 { continue }
+    distance =
+      "{counted(max(below, above), "semitone")} {if below > 0 { "below" } else { "above" }}"
+    text.add("{sound.tone.name()} at beat {in_beats(sound.from)} is {distance} {range}\n")
+    text.add("{trace_lines(sound.past)}\n")
+    outside += 1
+  }
+
+  if outside == 0 { return "" }
+  verb = if outside == 1 { "is" } else { "are" }
+  "{text}{outside.with_commas()} of {sounds.size.with_noun("note")} {verb} outside {range}\n"
+}
+
+fn listing(sounds: [Sound]) -> Text {
+  var text = "start\tlength\tnote\tkey\n"
+  for sound in sounds {
+    text.add("{in_beats(sound.from)}\t{in_beats(sound.to - sound.from)}\t")
+    text.add("{sound.tone.name()}\t{60 + sound.tone.semitones()}\n")
+  }
+
+  text
+}
+
+// What the tool prints when it runs the script as s.motif.
+pub data Prediction { script: Text, stdout: Text, stderr: Text }
+
+pub type Definitions = Int where 0 <= it <= 12
+
+// The `play` and the `range` may stand anywhere among the definitions.
+pub fn predict(seed: u32, definitions: Definitions) -> Prediction {
+  var composer = Composer { rng: random.new(seed) }, played = Music {}
+  ends = [composer.tone(), composer.tone()].sorted_by(tone => tone.semitones())
+  range_at = composer.rng.between(0, definitions)
+  play_at = if composer.rng.chance(0.7) {
+    definitions
+  } else {
+    composer.rng.between(0, definitions)
+  }
+
+  for at in 0..=definitions {
+    if at == range_at {
+      composer.write_all("range {ends[0].name()} to {ends[1].name()}")
+    }
+
+    if at == play_at { played = composer.statement("play") }
+    if at < definitions { composer.motifs.push(composer.statement("m{at}")) }
+  }
+
+  sounds = played.sounds.sorted_by(sound => (sound.from, sound.tone.semitones()))
+  Prediction {
+    script: composer.script,
+    stdout: listing(sounds),
+    stderr: report(sounds, ends[0], ends[1]),
+  }
+}
+
+// Every run of the tests tries these, besides generated ones.
+pub fn samples() -> List<Prediction> { List.filled_by(100, seed => predict(u32(seed), seed % 13)) }
+
+test "the samples and their traces use the whole language" {
+  runs = samples()
+  wanted = ["reverse(layer(", "transpose(invert(", ", down m", ", up AA", ", down -", "// r\r"]
+  for words in wanted { expect runs.any(run => run.script.contains(words)) }
+  traced = [
+    "as part 4", "transposed down P", "transposed up d", "letters", "inverted around", "in m9",
+    "in play", "above", "below", "is 1 semitone ", "[",
+  ]
+  for words in traced { expect runs.any(run => run.stderr.contains(words)) }
+  expect runs.any(run => run.stderr == "")
 }
