@@ -153,6 +153,21 @@ test "a mistake gives its place and no notes, even in a motif that isn't played"
   })
 }
 
+// Returns a script in which m0 is one note, and each motif is twice as long as the one before.
+fn doubled(times: Int) -> Text {
+  "m0 = C4\n" + List.filled_by(times, at => "m{at + 1} = m{at} m{at}\n").join("")
+}
+
+test "a motif that isn't played isn't built, but is still checked" with scenarios {
+  with_tool(() => {
+    expect run_script("{doubled(40)}play m1") == plays(["0 1 C4 60", "1 1 C4 60"])
+    expect run_script("{doubled(63)}play m1")
+      == refuses("s.motif:64:11: this makes the music too long to time exactly")
+    expect run_script("{doubled(40)}play m1\nx = invert(m40, around C2147483647)")
+      == refuses("s.motif:43:5: this gives a note too many octaves, sharps or flats to count")
+  })
+}
+
 test "a file that can't be read is refused" with scenarios {
   with_tool(() => {
     expect run_command("x") == refuses("motif: \"x\": no such file or folder")

@@ -6,14 +6,38 @@ import ./pitch { Pitch }
 import ./place { Place }
 import ./tokens { Token, Tokens }
 
-// A definition only uses the ones before it. Every length in the script falls on the grid.
-pub data Script { definitions: List<Definition>, play: Definition, range: Range?, grid: Grid }
+// The definitions are in the order that they were written, and `play` says which of them is the
+// `play` statement. Each only uses the ones before it. Every length in the script falls on the
+// grid.
+pub data Script { definitions: List<Definition>, play: Size, range: Range?, grid: Grid }
 
 // Returns the name of the definition that a note or a transformation is written in, or "play".
 pub fn Script.name_at(self, place: Place) -> Str {
   begun = @definitions.partition_point(definition => definition.place < place)
-  latest = @definitions[..begun].last() else return @play.name
-  if latest.place < @play.place < place { @play.name } else { latest.name }
+  @definitions[begun - 1].name
+}
+
+// Says of each definition up to the `play` whether the piece has any of its music.
+pub fn Script.played(self) -> List<Bool> {
+  var is_played = List.filled(@play + 1, false)
+  is_played[@play] = true
+  for at in reverse 0..=@play {
+    if is_played[at] { @definitions[at].phrase.mark_names(edit is_played) }
+  }
+
+  is_played
+}
+
+fn Phrase.mark_names(self, edit is_named: [Bool]) {
+  for item in @items {
+    match item.form {
+      :note(_, _) | :rest(_) => {}
+      :named(definition) => is_named[definition] = true
+      :transpose(subject, _) | :invert(subject, _) | :reverse(subject) =>
+        subject.mark_names(edit is_named)
+      :layer(parts) => for part in parts { part.mark_names(edit is_named) }
+    }
+  }
 }
 
 pub data Definition { name: Text, place: Place, phrase: Phrase }
@@ -44,14 +68,14 @@ type Parser {
 
 pub fn parse(text: Str) -> Script {
   var parser = Parser { tokens: Tokens(text) }
-  var play: Definition? = none, range: Range? = none
+  var play: Size? = none, range: Range? = none
   while not parser.tokens.peek().is_end() {
     first = parser.tokens.read()
     if parser.tokens.accept("=") {
       parser.define(first)
     } else if first.text == "play" {
       if play is not none { fail first.place.mistake("a script has only one `play`") }
-      play = Definition { name: "play", place: first.place, phrase: parser.phrase() }
+      play = parser.add_definition(first)
     } else if first.text == "range" {
       if range is not none { fail first.place.mistake("a script has only one `range`") }
       range = read_range(edit parser.tokens, first.place)
@@ -89,9 +113,15 @@ fn Parser.define(edit self, name: Token) {
     )
   }
 
+  index = @add_definition(name)
+  @index_by_name[name.text] = index
+}
+
+// Reads the phrase of a statement, and returns the new definition's index.
+fn Parser.add_definition(edit self, name: Token) -> Size {
   phrase = @phrase()
-  @index_by_name[name.text] = @definitions.size
   @definitions.push(Definition { name: name.text, place: name.place, phrase })
+  @definitions.size - 1
 }
 
 const an_item = "a note, a rest or a motif"

@@ -7,11 +7,11 @@ fn mistake_in(text: Str) -> Text {
 
 test "a phrase runs over lines until the next statement" {
   script = parse("a = C4\n  r:1/2\nb = a Eb4:2/3 play b a")
-  expect script.definitions.map(each => each.name) == ["a", "b"]
+  expect script.definitions.map(each => each.name) == ["a", "b", "play"] and script.play == 2
   expect script.definitions[0].phrase.items.size == 2
   expect script.definitions[1].phrase.items.map(item => item.form)
     == [Form.named(0), Form.note(named("Eb4"), Beats { numerator: 2, denominator: 3 })]
-  expect script.play.phrase.items.map(item => item.form) == [Form.named(1), Form.named(0)]
+  expect script.definitions[2].phrase.items.map(item => item.form) == [Form.named(1), Form.named(0)]
   expect script.grid.ticks_per_beat == 6
 }
 
@@ -48,8 +48,8 @@ test "a bad note or length is a mistake" {
 }
 
 fn interval_in(text: Str) -> (Int, Int) {
-  :transpose(_, by) =
-    parse("play transpose(C4, {text})").play.phrase.items[0].form else panic("it's a call")
+  :transpose(_, by) = parse("play transpose(C4, {text})").definitions[0].phrase.items[0].form
+    else panic("it's a call")
   (by.letters, by.semitones)
 }
 
@@ -89,4 +89,14 @@ test "a script may give one range, anywhere" {
   expect mistake_in("range C4 to C5\nrange C4 to C6") == "2:1: a script has only one `range`"
   expect mistake_in("range C5 to C4") == "1:1: a range goes from its lowest note to its highest"
   expect mistake_in("range C4 C5") == "1:10: expected `to`, but found `C5`"
+}
+
+test "a definition is played if the `play` leads to it, through any calls" {
+  script = parse("""
+    a = C4  b = C4  c = C4  d = C4  unused = a  e = b
+    f = layer(r, transpose(a, up P5)) invert(reverse(e), around C4)
+    play f d
+    later = c
+    """)
+  expect script.played() == [true, true, false, true, false, true, true, true]
 }

@@ -1,0 +1,49 @@
+// Finds the first place where a script's music is too large to hold. It works on outlines and
+// builds no notes, so a motif that is never played costs next to nothing.
+import ./beats { Beats, Grid }
+import ./motif { Overflow, Ticks }
+import ./outline { Outline }
+import ./syntax { Item, Phrase, Script }
+
+// `defined` has an outline for each of the definitions so far.
+type Survey { grid: Grid, defined: List<Outline> }
+
+// Goes through the statements in the order that they were written.
+pub fn check(script: Script) {
+  var survey = Survey { grid: script.grid, defined: [] }
+  for definition in script.definitions { survey.defined.push(survey.phrase(definition.phrase)) }
+}
+
+fn Survey.phrase(self, phrase: Phrase) -> Outline {
+  var whole = Outline.rest(0)
+  for item in phrase.items {
+    whole = whole.then(@item(item)) catch Overflow(overflow) {
+      fail item.place.mistake(explain(overflow))
+    }
+  }
+
+  whole
+}
+
+fn Survey.item(self, item: Item) -> Outline {
+  match item.form {
+    :note(pitch, length) => Outline.note(pitch, @ticks(length))
+    :rest(length) => Outline.rest(@ticks(length))
+    :named(definition) => @defined[definition]
+    :transpose(subject, by) => @phrase(subject).transposed(by)
+    :invert(subject, axis) => @phrase(subject).inverted(axis)
+    :reverse(subject) => @phrase(subject)
+    :layer(parts) => {
+      var together = Outline.rest(0)
+      for part in parts { together = together.beside(@phrase(part)) }
+      together
+    }
+  }
+}
+
+fn Survey.ticks(self, length: Beats) -> Ticks { @grid.ticks(length) else fail Overflow.time }
+
+table explain(overflow: Overflow) -> Str {
+  :time  => "this makes the music too long to time exactly"
+  :pitch => "this gives a note too many octaves, sharps or flats to count"
+}

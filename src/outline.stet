@@ -1,0 +1,87 @@
+// All that the limits need to know about a motif, in a few numbers however many notes it has.
+import ./interval { Interval }
+import ./motif { Overflow, Ticks }
+import ./pitch { Pitch }
+
+// The least and the greatest of some numbers.
+pub data Span { low: Int, high: Int }
+
+fn Span.of(only: Int) -> Span { Span { low: only, high: only } }
+
+fn Span.joined(self, other: Span) -> Span {
+  Span { low: min(@low, other.low), high: max(@high, other.high) }
+}
+
+fn Span.shifted(self, by: Int) -> Span { Span { low: @low + by, high: @high + by } }
+
+fn Span.mirrored(self, axis: Int) -> Span { Span { low: 2 * axis - @high, high: 2 * axis - @low } }
+
+// How far some pitches reach. A pitch's step decides its octave, and its place on the line of
+// fifths decides its accidentals. A transformation shifts or mirrors both, so only the ends matter.
+pub data Reach { steps: Span, fifths: Span }
+
+// Returns how many fifths make up an interval, apart from whole octaves.
+fn fifths_in(letters: Int, semitones: Int) -> Int { 7 * semitones - 12 * letters }
+
+// Counts from C0, whose key is 12. The white keys F to B are -1 to 5, and each sharp adds 7.
+fn fifths_above_c(pitch: Pitch) -> Int { fifths_in(pitch.step(), pitch.key() - 12) }
+
+fn Reach.joined(self, other: Reach) -> Reach {
+  Reach { steps: @steps.joined(other.steps), fifths: @fifths.joined(other.fifths) }
+}
+
+// Says that a Pitch can hold the octave and the accidentals of everything within reach.
+fn Reach.can_be_spelled(self) -> Bool {
+  [@steps.low, @steps.high, @fifths.low + 1, @fifths.high + 1].all(
+    end => i32.of(end.floor_div(7)) is not none
+  )
+}
+
+// `reach` is none if there are only rests.
+pub data Outline { length: Ticks, reach: Reach? }
+
+pub fn Outline.rest(length: Ticks) -> Outline { Outline { length, reach: none } }
+
+pub fn Outline.note(pitch: Pitch, length: Ticks) -> Outline {
+  Outline {
+    length,
+    reach: Reach { steps: Span.of(pitch.step()), fifths: Span.of(fifths_above_c(pitch)) },
+  }
+}
+
+pub fn Outline.then(self, next: Outline) -> Outline {
+  @joined(next, @length.checked_add(next.length) else fail Overflow.time)
+}
+
+pub fn Outline.beside(self, part: Outline) -> Outline { @joined(part, max(@length, part.length)) }
+
+fn Outline.joined(self, other: Outline, length: Ticks) -> Outline {
+  reach = if @reach is some(ours) and other.reach is some(theirs) {
+    some(ours.joined(theirs))
+  } else {
+    @reach else other.reach
+  }
+
+  Outline { length, reach }
+}
+
+pub fn Outline.transposed(self, by: Interval) -> Outline {
+  reach = @reach else return self
+  @moved_to(Reach {
+    steps: reach.steps.shifted(by.letters),
+    fifths: reach.fifths.shifted(fifths_in(by.letters, by.semitones)),
+  })
+}
+
+pub fn Outline.inverted(self, axis: Pitch) -> Outline {
+  reach = @reach else return self
+  @moved_to(Reach {
+    steps: reach.steps.mirrored(axis.step()),
+    fifths: reach.fifths.mirrored(fifths_above_c(axis)),
+  })
+}
+
+fn Outline.moved_to(self, reach: Reach) -> Outline {
+  if not reach.can_be_spelled() { fail Overflow.pitch }
+  Outline { ..self, reach }
+}
