@@ -3,7 +3,8 @@
 import ./beats { Beats, Grid }
 import ./motif { Overflow, Ticks }
 import ./outline { Outline }
-import ./syntax { Item, Phrase, Script }
+import ./place { Mistake }
+import ./syntax { Item, Phrase, Script, Stopped }
 
 // `defined` has an outline for each of the definitions so far.
 type Survey { grid: Grid, defined: List<Outline> }
@@ -12,6 +13,12 @@ type Survey { grid: Grid, defined: List<Outline> }
 pub fn check(script: Script) {
   var survey = Survey { grid: script.grid, defined: [] }
   for definition in script.definitions { survey.defined.push(survey.phrase(definition.phrase)) }
+}
+
+// Returns the mistake to report for a script that couldn't be read to its end.
+pub fn first_mistake(stopped: Stopped) -> Mistake {
+  check(stopped.so_far) catch earlier { return earlier }
+  stopped.mistake
 }
 
 fn Survey.phrase(self, phrase: Phrase) -> Outline {

@@ -8,6 +8,7 @@ import printf
 import ./beats { Grid }
 import ./evaluate
 import ./instrument { Range }
+import ./limits
 import ./listing
 import ./motif { Note }
 import ./place { Mistake }
@@ -53,7 +54,10 @@ fn check_range(notes: [Note], range: Range, script: Script, file_name: Str) -> u
 }
 
 fn run(file_name: Str, text: Str, other_range: Range?) -> u8 {
-  script = syntax.parse(text) catch mistake { return report_mistake(file_name, mistake) }
+  script = syntax.parse(text) catch stopped {
+    return report_mistake(file_name, limits.first_mistake(stopped))
+  }
+
   piece = evaluate.piece(script) catch mistake { return report_mistake(file_name, mistake) }
   notes = listing.in_playing_order(piece)
   print_notes(notes, script.grid) catch e {

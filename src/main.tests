@@ -153,6 +153,13 @@ test "a mistake gives its place and no notes, even in a motif that isn't played"
   })
 }
 
+test "music that is too long is reported before an undefined name on a later line" with scenarios {
+  with_tool(() => {
+    expect run_script("play C4:9223372036854775807 D4\nx = y")
+      == refuses("s.motif:1:29: this makes the music too long to time exactly")
+  })
+}
+
 // Returns a script in which m0 is one note, and each motif is twice as long as the one before.
 fn doubled(times: Int) -> Text {
   "m0 = C4\n" + List.filled_by(times, at => "m{at + 1} = m{at} m{at}\n").join("")

@@ -3,7 +3,7 @@ import ./beats { Beats, Grid }
 import ./instrument { Range }
 import ./interval { Interval }
 import ./pitch { Pitch }
-import ./place { Place }
+import ./place { Mistake, Place }
 import ./tokens { Token, Tokens }
 
 // The definitions are in the order that they were written, and `play` says which of them is the
@@ -58,8 +58,15 @@ pub type Form =
 
 type Transformation = transpose | invert | reverse | layer
 
+// A script that couldn't be read to its end. `so_far` has all the music that came before the
+// mistake, since going past a limit there is an earlier mistake. It isn't for playing.
+pub data Stopped { mistake: Mistake, so_far: Script }
+
 type Parser {
   tokens: Tokens,
+  first_mistake: Mistake? = none,
+  play: Size? = none,
+  range: Range? = none,
   definitions: List<Definition> = [],
   index_by_name: Map<Text, Size> = Map(),
   grid: Grid = Grid {},
@@ -68,28 +75,48 @@ type Parser {
 
 pub fn parse(text: Str) -> Script {
   var parser = Parser { tokens: Tokens(text) }
-  var play: Size? = none, range: Range? = none
   while not parser.tokens.peek().is_end() {
-    first = parser.tokens.read()
-    if parser.tokens.accept("=") {
-      parser.define(first)
-    } else if first.text == "play" {
-      if play is not none { fail first.place.mistake("a script has only one `play`") }
-      play = parser.add_definition(first)
-    } else if first.text == "range" {
-      if range is not none { fail first.place.mistake("a script has only one `range`") }
-      range = read_range(edit parser.tokens, first.place)
-    } else {
-      fail first.unexpected("`NAME =`, `play` or `range`")
-    }
+    parser.statement() catch mistake { parser.stop(mistake) }
   }
 
-  end = parser.tokens.peek().place
-  Script {
-    play: play else fail end.mistake("the script needs a `play`, as in `play C4 D4 E4`"),
-    definitions: parser.definitions,
-    range,
+  play = parser.play else parser.stop_without_play()
+  script = Script {
+    definitions: take parser.definitions,
+    play,
+    range: parser.range,
     grid: parser.grid,
+  }
+
+  if parser.first_mistake is some(mistake) { fail Stopped { mistake, so_far: script } }
+  script
+}
+
+// Skips the rest of the script, so that each phrase and call that is open ends with what it has.
+// The mistakes that they find in ending early don't count.
+fn Parser.stop(edit self, mistake: Mistake) {
+  if @first_mistake is none { @first_mistake = mistake }
+  @tokens.skip_to_end()
+}
+
+// Returns the index of an empty `play`, which stands in for the missing one.
+fn Parser.stop_without_play(edit self) -> Size {
+  end = @tokens.peek().place
+  @stop(end.mistake("the script needs a `play`, as in `play C4 D4 E4`"))
+  @add_definition(Token { text: "play", place: end })
+}
+
+fn Parser.statement(edit self) {
+  first = @tokens.read()
+  if @tokens.accept("=") {
+    @define(first)
+  } else if first.text == "play" {
+    if @play is not none { fail first.place.mistake("a script has only one `play`") }
+    @play = @add_definition(first)
+  } else if first.text == "range" {
+    if @range is not none { fail first.place.mistake("a script has only one `range`") }
+    @range = read_range(edit @tokens, first.place)
+  } else {
+    fail first.unexpected("`NAME =`, `play` or `range`")
   }
 }
 
@@ -130,10 +157,10 @@ fn Parser.phrase(edit self) -> Phrase {
   var items = List<Item>()
   while not @is_at_phrase_end() {
     token = @tokens.read()
-    items.push(Item { place: token.place, form: @form(token) })
+    items.push(Item { place: token.place, form: @form(token) }) catch mistake { @stop(mistake) }
   }
 
-  if items.is_empty() { fail @tokens.peek().unexpected(an_item) }
+  if items.is_empty() { @stop(@tokens.peek().unexpected(an_item)) }
   Phrase { items }
 }
 
@@ -166,18 +193,17 @@ fn Parser.call(edit self, which: Transformation, place: Place) -> Form {
     fail place.mistake("this is nested more than {deepest_nesting} deep; name an inner motif")
   }
 
-  @depth += 1
   @tokens.need("(")
+  @depth += 1
   subject = @phrase()
   form: Form = match which {
     :transpose => {
-      @tokens.need(",")
-      :transpose(subject, read_interval(edit @tokens))
+      by = read_interval(edit @tokens) catch mistake { return @stop_in_call(mistake, subject) }
+      :transpose(subject, by)
     }
     :invert => {
-      @tokens.need(",")
-      @tokens.need("around")
-      :invert(subject, read_pitch(@tokens.read()))
+      axis = read_axis(edit @tokens) catch mistake { return @stop_in_call(mistake, subject) }
+      :invert(subject, axis)
     }
     :reverse => :reverse(subject)
     :layer => {
@@ -187,13 +213,27 @@ fn Parser.call(edit self, which: Transformation, place: Place) -> Form {
     }
   }
 
-  @tokens.need(")")
+  @tokens.need(")") catch mistake { @stop(mistake) }
   @depth -= 1
   form
 }
 
-// Reads an interval such as `down P5` or `up 2 letters 4 semitones`.
+// Returns a stand-in for a call that lacks its interval or axis. It's as long as the call would
+// have been, and moves no pitch.
+fn Parser.stop_in_call(edit self, mistake: Mistake, take subject: Phrase) -> Form {
+  @stop(mistake)
+  :layer([subject])
+}
+
+fn read_axis(edit tokens: Tokens) -> Pitch {
+  tokens.need(",")
+  tokens.need("around")
+  read_pitch(tokens.read())
+}
+
+// Reads a comma, and an interval such as `down P5` or `up 2 letters 4 semitones`.
 fn read_interval(edit tokens: Tokens) -> Interval {
+  tokens.need(",")
   direction = tokens.read()
   if direction.text is not "up" | "down" { fail direction.unexpected("`up` or `down`") }
 

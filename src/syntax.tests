@@ -1,7 +1,10 @@
 import ./helpers { named }
 
 fn mistake_in(text: Str) -> Text {
-  _ = parse(text) catch mistake { return "{mistake.place.text()}: {mistake.message}" }
+  _ = parse(text) catch Stopped { mistake, .. } {
+    return "{mistake.place.text()}: {mistake.message}"
+  }
+
   "no mistake"
 }
 

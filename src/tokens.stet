@@ -62,6 +62,8 @@ pub fn Tokens.read(edit self) -> Token {
   token
 }
 
+pub fn Tokens.skip_to_end(edit self) { @next = @all.size - 1 }
+
 // Reads the next token if it has this text.
 pub fn Tokens.accept(edit self, text: Str) -> Bool {
   if @peek().text != text { return false }
