@@ -10,6 +10,9 @@
   played are checked.
 - **Does each part have its own instrument?** No. The spec speaks of one range, so it covers the
   whole piece.
+- **How large may a piece be?** The spec gives no limit, but 40 short lines can ask for a trillion
+  notes. One that takes more than 50 million to build is a mistake at its `play`, which keeps the
+  memory to about 4 GB. The number is `most_notes` in src/outline.stet.
 
 ## Rules that must always hold
 1. A transposed note is spelled by both counts of the interval. D up two letters and four
@@ -24,6 +27,9 @@
 
 ## Other rules
 - Only a script's first mistake is reported. One in a motif that is never played still counts.
+- "First" means first found in reading from the top, so a call or a `play` is judged after what's
+  inside it. Time is judged on the finest division of the beat that was read, even on a later line.
+- A file that can't be read, or isn't UTF-8, is refused as a whole, with no place.
 - A line, and so a comment, ends at LF, CR LF or a lone CR.
 - `play`, `range`, `r`, `transpose`, `invert`, `reverse` and `layer` can't name a motif.
 - Parts that sound the same key at the same time each keep their note, in the order of the parts.

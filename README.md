@@ -77,9 +77,12 @@ An interval is either its two counts, as in `2 letters 4 semitones`, or its usua
 `m10` or `dd7`.
 
 Octaves, accidentals and an interval's two counts can reach about two billion, time is counted in 64 bits
-on the smallest division of the beat that the script needs, and calls nest 1,000 deep. Going past
-one of those is reported as a mistake. Every motif is held in memory, and a piece of a million notes
-takes about a second and 300 MB.
+on the smallest division of the beat that the script needs, and calls nest 1,000 deep. A piece may take
+50 million notes to build, where a note counts once in the `play`, once in each motif that the `play`
+uses, and once for each call around it there. Going past one of those limits is reported as a mistake.
+
+A motif that isn't played is checked but never built. Those that are played are held in memory, and a
+piece of a million notes takes about a second and 300 MB.
 
 ## What's proved, and what's tested
 These are proved of the operations on motifs, for every input:

@@ -1,3 +1,5 @@
+import ./helpers { doubled }
+
 fn worded(mistake: Mistake) -> Text { "{mistake.place.text()}: {mistake.message}" }
 
 fn verdict(text: Str) -> Text {
@@ -76,4 +78,44 @@ test "a sound script that is cut short isn't blamed for going past a limit" {
       expect not verdict(script[..end]).contains(": this ")
     }
   }
+}
+
+const too_many = "this takes more than 50,000,000 notes to build, which is too many to hold"
+
+// Returns a phrase of this many notes, made from the motifs of `doubled(23)`.
+fn notes(count: Int) -> Text {
+  List
+    .filled_by(
+      24,
+      bit => "m{bit} ".repeat(if bit == 23 { count >> 23 } else { (count >> bit) & 1 }),
+    )
+    .join("")
+}
+
+test "a note counts once in each definition that is played, and once for each call around it" {
+  (start, copies) = each(
+    ("play m23", 1),
+    ("x = m23 play x", 2),
+    ("play reverse(m23)", 2),
+    ("play transpose(invert(m23, around C4), up P5)", 3),
+    ("play layer(m22, r, m22)", 2),
+    ("x = reverse(m23) play x", 3),
+    ("unused = reverse(m23) play m23", 1),
+  )
+
+  // The definitions m0 to m23 have 2^24 - 1 notes between them.
+  room = 50_000_000 - ((1 << 24) - 1) - copies * (1 << 23)
+  expect verdict("{doubled(23)}{start} {notes(room)}") == "fits"
+  expect verdict("{doubled(23)}{start} {notes(room + 1)}").ends_with(too_many)
+}
+
+test "too many notes are reported before a later mistake, and only if they are played" {
+  expect verdict("{doubled(40)}play m40\nx = y") == "42:1: {too_many}"
+  expect verdict("{doubled(40)}play m40\nx = r:9223372036854775807 r") == "42:1: {too_many}"
+  expect verdict("{doubled(40)}x = y\nplay m40").starts_with("42:5: no motif named `y`")
+
+  // Layers double the notes and not the length, so here the count is far past 64 bits.
+  layers = "m0 = C4\n" + List.filled_by(200, at => "m{at + 1} = layer(m{at}, m{at})\n").join("")
+  expect verdict("{layers}play m200") == "202:1: {too_many}"
+  expect verdict("{layers}play m3") == "fits"
 }

@@ -1,5 +1,6 @@
 // These tests run the real main on a simulated machine.
 import server/scenarios { CommandResult, run_command, start_command, write_file }
+import ./helpers { doubled }
 import ./model { Definitions, Prediction }
 
 fn with_tool(scene: fn()) { scenarios.run(main, autostart: false, scene) }
@@ -160,11 +161,6 @@ test "music that is too long is reported before an undefined name on a later lin
   })
 }
 
-// Returns a script in which m0 is one note, and each motif is twice as long as the one before.
-fn doubled(times: Int) -> Text {
-  "m0 = C4\n" + List.filled_by(times, at => "m{at + 1} = m{at} m{at}\n").join("")
-}
-
 test "a motif that isn't played isn't built, but is still checked" with scenarios {
   with_tool(() => {
     expect run_script("{doubled(40)}play m1") == plays(["0 1 C4 60", "1 1 C4 60"])
@@ -172,6 +168,14 @@ test "a motif that isn't played isn't built, but is still checked" with scenario
       == refuses("s.motif:64:11: this makes the music too long to time exactly")
     expect run_script("{doubled(40)}play m1\nx = invert(m40, around C2147483647)")
       == refuses("s.motif:43:5: this gives a note too many octaves, sharps or flats to count")
+  })
+}
+
+test "a piece that is too large to hold is blamed on the `play`" with scenarios {
+  with_tool(() => {
+    expect run_script("{doubled(40)}play m40") == refuses(
+      "s.motif:42:1: this takes more than 50,000,000 notes to build, which is too many to hold"
+    )
   })
 }
 

@@ -37,15 +37,25 @@ fn Reach.can_be_spelled(self) -> Bool {
   )
 }
 
-// `reach` is none if there are only rests.
-pub data Outline { length: Ticks, reach: Reach? }
+// The most notes that may be built for one piece. It keeps the memory to a few gigabytes.
+pub const most_notes = 50_000_000
 
-pub fn Outline.rest(length: Ticks) -> Outline { Outline { length, reach: none } }
+// A number of notes. Doubling a motif soon passes any integer, so the count stops at one too many.
+pub type Tally = Int where 0 <= it <= most_notes + 1
+
+fn tally(count: Size) -> Tally { min(count, most_notes + 1) }
+
+// `reach` is none if there are only rests. `carried` counts a note again for each call that it goes
+// through, since each adds a step to its trail.
+pub data Outline { length: Ticks, reach: Reach?, notes: Tally, carried: Tally = 0 }
+
+pub fn Outline.rest(length: Ticks) -> Outline { Outline { length, reach: none, notes: 0 } }
 
 pub fn Outline.note(pitch: Pitch, length: Ticks) -> Outline {
   Outline {
     length,
     reach: Reach { steps: Span.of(pitch.step()), fifths: Span.of(fifths_above_c(pitch)) },
+    notes: 1,
   }
 }
 
@@ -62,8 +72,20 @@ fn Outline.joined(self, other: Outline, length: Ticks) -> Outline {
     @reach else other.reach
   }
 
-  Outline { length, reach }
+  Outline {
+    length,
+    reach,
+    notes: tally(@notes + other.notes),
+    carried: tally(@carried + other.carried),
+  }
 }
+
+pub fn Outline.through_call(self) -> Outline {
+  Outline { ..self, carried: tally(@carried + @notes) }
+}
+
+// A motif that is used again shares its trails, so the steps in them aren't built again.
+pub fn Outline.reused(self) -> Outline { Outline { ..self, carried: 0 } }
 
 pub fn Outline.transposed(self, by: Interval) -> Outline {
   reach = @reach else return self

@@ -33,3 +33,16 @@ awk 'BEGIN {
 }' > deep.motif
 "$PROGRAM" deep.motif > out
 test "$(wc -l < out)" -eq 1002
+
+# A motif of 2^40 notes costs nothing if it isn't played, and is refused with a place if it is.
+awk 'BEGIN {
+  print "m0 = C4"
+  for (i = 1; i <= 40; i++) printf "m%d = m%d m%d\n", i, i - 1, i - 1
+}' > huge.motif
+{ cat huge.motif; echo 'play m1'; } | "$PROGRAM" > out
+test "$(wc -l < out)" -eq 3
+code=0
+{ cat huge.motif; echo 'play m40'; } | "$PROGRAM" > out 2> err || code=$?
+test "$code" -eq 2
+test ! -s out
+grep -q '^<stdin>:42:1: this takes more than' err
