@@ -1,45 +1,81 @@
 // Builds the motif that a script plays.
 import ./beats { Beats, Grid }
 import ./limits
+import ./meaning { Context, context_at, heard }
 import ./motif { Motif, Overflow }
 import ./syntax { Item, Phrase, Script }
 
 // `defined` has an entry for each of the definitions so far, which is none if it isn't played.
 type Scope { grid: Grid, defined: List<Motif?> }
 
+// Says that each motif that was built is the music of its definition.
+spec fn Scope.agrees_with(self, context: Context) -> Bool {
+  @grid == context.grid and @defined.size == context.named.size and every at, built in @defined {
+    if built is some(motif) { heard(motif) == context.named[at] }
+  }
+}
+
 // Fails with the first place where the script goes past a limit, whether or not that is played.
 pub fn piece(script: Script) -> Motif {
+  claim if succeeds { heard(result) == meaning.piece(script) }
+
   limits.check(script)
   build(script) catch Overflow(_) { panic("a script that is within the limits can be built") }
 }
 
 fn build(script: Script) -> Motif {
+  claim if succeeds { heard(result) == meaning.piece(script) }
+
   is_played = script.played()
   var scope = Scope { grid: script.grid, defined: [] }
   for at, definition in script.definitions[..script.play] {
-    scope.defined.push(if is_played[at] { scope.phrase(definition.phrase) } else { none })
+    invariant scope.agrees_with(context_at(script, at))
+
+    scope.defined.push(
+      if is_played[at] {
+        scope.phrase(definition.phrase, proof_only(context_at(script, at)))
+      } else {
+        none
+      }
+    )
   }
 
-  scope.phrase(script.definitions[script.play].phrase)
+  scope.phrase(script.definitions[script.play].phrase, proof_only(context_at(script, script.play)))
 }
 
-fn Scope.phrase(self, phrase: Phrase) -> Motif {
+fn Scope.phrase(self, phrase: Phrase, context: ProofOnly<Context>) -> Motif {
+  proved require @agrees_with(context)
+  claim if succeeds { heard(result) == context.phrase(phrase) }
+
   var whole = Motif.rest(0)
-  for item in phrase.items { whole.append(@item(item)) }
+  for at, item in phrase.items {
+    invariant heard(whole) == context.items(phrase, at)
+
+    whole.append(@item(item, context))
+  }
+
   whole
 }
 
-fn Scope.item(self, item: Item) -> Motif {
+fn Scope.item(self, item: Item, context: ProofOnly<Context>) -> Motif {
+  proved require @agrees_with(context)
+  claim if succeeds { heard(result) == context.item(item) }
+
   match item.form {
     :note(pitch, length) => Motif.note(pitch, @ticks(length), item.place)
     :rest(length) => Motif.rest(@ticks(length))
     :named(definition) => @defined[definition] else panic("a motif that is played was built")
-    :transpose(subject, by) => @phrase(subject).transposed(by, item.place)
-    :invert(subject, axis) => @phrase(subject).inverted(axis, item.place)
-    :reverse(subject) => @phrase(subject).reversed(item.place)
+    :transpose(subject, by) => @phrase(subject, context).transposed(by, item.place)
+    :invert(subject, axis) => @phrase(subject, context).inverted(axis, item.place)
+    :reverse(subject) => @phrase(subject, context).reversed(item.place)
     :layer(parts) => {
       var together = Motif.rest(0)
-      for at, part in parts { together.layer(@phrase(part), at + 1, item.place) }
+      for at, part in parts {
+        invariant heard(together) == context.parts(parts, at, item.place)
+
+        together.layer(@phrase(part, context), at + 1, item.place)
+      }
+
       together
     }
   }

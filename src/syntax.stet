@@ -10,6 +10,7 @@ import ./tokens { Token, Tokens }
 // `play` statement. Each only uses the ones before it. Every length in the script falls on the
 // grid.
 pub data Script { definitions: List<Definition>, play: Size, range: Range?, grid: Grid }
+  where play < definitions.size
 
 // Returns the name of the definition that a note or a transformation is written in, or "play".
 pub fn Script.name_at(self, place: Place) -> Str {
