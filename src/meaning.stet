@@ -105,6 +105,73 @@ pub spec fn piece(script: Script) -> Music {
   context_at(script, script.play).phrase(script.definitions[script.play].phrase)
 }
 
+// Says that the interpreter's numbers can hold the music.
+pub spec fn Music.fits(self) -> Bool {
+  @length <= Int.max_value() and every sound in @sounds { sound.has_pitch() }
+}
+
+pub spec fn Sound.has_pitch(self) -> Bool {
+  any pitch: Pitch { pitch.step() == @step and pitch.key() == @key }
+}
+
+// The place of the first item that doesn't fit, or after which the phrase so far doesn't.
+pub spec fn Context.excess_in_phrase(self, phrase: Phrase) -> Place? {
+  @excess_in_items(phrase, phrase.items.size)
+}
+
+pub spec fn Context.excess_in_items(self, phrase: Phrase, count: Int) -> Place? {
+  if count <= 0 or count > phrase.items.size { return none }
+  last = phrase.items[count - 1]
+  if @excess_in_items(phrase, count - 1) is some(earlier) { return earlier }
+  if @excess_in_item(last) is some(place) { return place }
+  if @items(phrase, count).length > Int.max_value() { last.place } else { none }
+}
+
+// What's inside a call comes before the call itself.
+pub spec fn Context.excess_in_item(self, item: Item) -> Place? {
+  inside: Place? = match item.form {
+    :note(_, _) | :rest(_) | :named(_) => none
+    :transpose(subject, _) | :invert(subject, _) | :reverse(subject) => @excess_in_phrase(subject)
+    :layer(parts) => @excess_in_parts(parts, parts.size)
+  }
+
+  if inside is some(place) { return place }
+  if @item(item).fits() { none } else { item.place }
+}
+
+pub spec fn Context.excess_in_parts(self, parts: [Phrase], count: Int) -> Place? {
+  if count <= 0 or count > parts.size { return none }
+  @excess_in_parts(parts, count - 1) else @excess_in_phrase(parts[count - 1])
+}
+
+// The first excess in the first `count` definitions, whether or not they're played.
+pub spec fn first_excess(script: Script, count: Int) -> Place? {
+  if count <= 0 or count > script.definitions.size { return none }
+  first_excess(script, count - 1)
+    else context_at(script, count - 1).excess_in_phrase(script.definitions[count - 1].phrase)
+}
+
+// Reading further never changes which excess is the first.
+pub proof fn Context.excess_in_items_stays(self, phrase: Phrase, fewer: Int, more: Int) {
+  require 0 <= fewer <= more <= phrase.items.size
+
+  claim if @excess_in_items(phrase, fewer) is some(place) {
+    @excess_in_items(phrase, more) == place
+  }
+}
+
+pub proof fn Context.excess_in_parts_stays(self, parts: [Phrase], fewer: Int, more: Int) {
+  require 0 <= fewer <= more <= parts.size
+
+  claim if @excess_in_parts(parts, fewer) is some(place) { @excess_in_parts(parts, more) == place }
+}
+
+pub proof fn first_excess_stays(script: Script, fewer: Int, more: Int) {
+  require 0 <= fewer <= more <= script.definitions.size
+
+  claim if first_excess(script, fewer) is some(place) { first_excess(script, more) == place }
+}
+
 // What a motif that was built sounds like.
 pub spec fn heard(motif: Motif) -> Music {
   Music { sounds: motif.notes.map(note => sound_of(note)), length: motif.length }

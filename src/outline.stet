@@ -1,7 +1,12 @@
 // All that the limits need to know about a motif, in a few numbers however many notes it has.
+part outline_proofs
+
 import ./interval { Interval }
+import ./meaning { Music, Sound, one_note }
 import ./motif { Overflow, Ticks }
 import ./pitch { Pitch }
+import ./place { Place }
+import ./trail { Step }
 
 // The least and the greatest of some numbers.
 pub data Span { low: Int, high: Int }
@@ -30,8 +35,21 @@ fn Reach.joined(self, other: Reach) -> Reach {
   Reach { steps: @steps.joined(other.steps), fifths: @fifths.joined(other.fifths) }
 }
 
+fn Reach.transposed(self, by: Interval) -> Reach {
+  Reach {
+    steps: @steps.shifted(by.letters),
+    fifths: @fifths.shifted(fifths_in(by.letters, by.semitones)),
+  }
+}
+
+fn Reach.inverted(self, axis: Pitch) -> Reach {
+  Reach { steps: @steps.mirrored(axis.step()), fifths: @fifths.mirrored(fifths_above_c(axis)) }
+}
+
 // Says that a Pitch can hold the octave and the accidentals of everything within reach.
 fn Reach.can_be_spelled(self) -> Bool {
+  claim result == @is_within_limits()
+
   [@steps.low, @steps.high, @fifths.low + 1, @fifths.high + 1].all(
     end => i32.of(end.floor_div(7)) is not none
   )
@@ -88,19 +106,11 @@ pub fn Outline.through_call(self) -> Outline {
 pub fn Outline.reused(self) -> Outline { Outline { ..self, carried: 0 } }
 
 pub fn Outline.transposed(self, by: Interval) -> Outline {
-  reach = @reach else return self
-  @moved_to(Reach {
-    steps: reach.steps.shifted(by.letters),
-    fifths: reach.fifths.shifted(fifths_in(by.letters, by.semitones)),
-  })
+  if @reach is some(reach) { @moved_to(reach.transposed(by)) } else { self }
 }
 
 pub fn Outline.inverted(self, axis: Pitch) -> Outline {
-  reach = @reach else return self
-  @moved_to(Reach {
-    steps: reach.steps.mirrored(axis.step()),
-    fifths: reach.fifths.mirrored(fifths_above_c(axis)),
-  })
+  if @reach is some(reach) { @moved_to(reach.inverted(axis)) } else { self }
 }
 
 fn Outline.moved_to(self, reach: Reach) -> Outline {

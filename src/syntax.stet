@@ -20,6 +20,8 @@ pub fn Script.name_at(self, place: Place) -> Str {
 
 // Says of each definition up to the `play` whether the piece has any of its music.
 pub fn Script.played(self) -> List<Bool> {
+  claim result.size == @play + 1 and result[@play]
+
   var is_played = List.filled(@play + 1, false)
   is_played[@play] = true
   for at in reverse 0..=@play {
@@ -30,6 +32,10 @@ pub fn Script.played(self) -> List<Bool> {
 }
 
 fn Phrase.mark_names(self, edit is_named: [Bool]) {
+  claim every at, was_named in old is_named {
+    if was_named { is_named[at] }
+  }
+
   for item in @items {
     match item.form {
       :note(_, _) | :rest(_) => {}
