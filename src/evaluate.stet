@@ -1,7 +1,7 @@
 // Builds the motif that a script plays.
 import ./beats { Beats, Grid }
 import ./limits
-import ./meaning { Context, context_at, heard }
+import ./meaning { Context, context_at, first_excess, heard }
 import ./motif { Motif, Overflow }
 import ./syntax { Item, Phrase, Script }
 
@@ -18,6 +18,7 @@ spec fn Scope.agrees_with(self, context: Context) -> Bool {
 // Fails with the first place where the script goes past a limit, whether or not that is played.
 pub fn piece(script: Script) -> Motif {
   claim if succeeds { heard(result) == meaning.piece(script) }
+  claim build never failed
 
   limits.check(script)
   build(script) catch Overflow(_) { panic("a script that is within the limits can be built") }
@@ -25,12 +26,14 @@ pub fn piece(script: Script) -> Motif {
 
 fn build(script: Script) -> Motif {
   claim if succeeds { heard(result) == meaning.piece(script) }
+  claim if first_excess(script, script.definitions.size) is none { succeeds }
 
   is_played = script.played()
   var scope = Scope { grid: script.grid, defined: [] }
   for at, definition in script.definitions[..script.play] {
     invariant scope.agrees_with(context_at(script, at))
 
+    proof meaning.first_excess_stays(script, at + 1, script.definitions.size)
     scope.defined.push(
       if is_played[at] {
         scope.phrase(definition.phrase, proof_only(context_at(script, at)))
@@ -40,17 +43,20 @@ fn build(script: Script) -> Motif {
     )
   }
 
+  proof meaning.first_excess_stays(script, script.play + 1, script.definitions.size)
   scope.phrase(script.definitions[script.play].phrase, proof_only(context_at(script, script.play)))
 }
 
 fn Scope.phrase(self, phrase: Phrase, context: ProofOnly<Context>) -> Motif {
   proved require @agrees_with(context)
   claim if succeeds { heard(result) == context.phrase(phrase) }
+  claim if context.excess_in_phrase(phrase) is none { succeeds }
 
   var whole = Motif.rest(0)
   for at, item in phrase.items {
     invariant heard(whole) == context.items(phrase, at)
 
+    proof context.excess_in_items_stays(phrase, at + 1, phrase.items.size)
     whole.append(@item(item, context))
   }
 
@@ -60,6 +66,7 @@ fn Scope.phrase(self, phrase: Phrase, context: ProofOnly<Context>) -> Motif {
 fn Scope.item(self, item: Item, context: ProofOnly<Context>) -> Motif {
   proved require @agrees_with(context)
   claim if succeeds { heard(result) == context.item(item) }
+  claim if context.excess_in_item(item) is none { succeeds }
 
   match item.form {
     :note(pitch, length) => Motif.note(pitch, @ticks(length), item.place)
@@ -73,6 +80,7 @@ fn Scope.item(self, item: Item, context: ProofOnly<Context>) -> Motif {
       for at, part in parts {
         invariant heard(together) == context.parts(parts, at, item.place)
 
+        proof context.excess_in_parts_stays(parts, at + 1, parts.size)
         together.layer(@phrase(part, context), at + 1, item.place)
       }
 

@@ -27,7 +27,14 @@ const exit_unplayable = 1
 const exit_bad_input = 2
 const exit_lost_output = 3
 
+// Standard output only ever gets the list, or the help for the command line.
+claim never uses Stdout except [print_notes, cli.read, cli.report]
+
 fn print_notes(notes: [Note], grid: Grid) {
+  claim if succeeds {
+    io.printed() == listing.header + notes.flat_map(note => listing.row(note, grid).bytes)
+  }
+
   io.with_stdout(add => {
     add(listing.header)
     for note in notes { add(listing.row(note, grid)) }
@@ -42,6 +49,11 @@ fn report_mistake(file_name: Str, mistake: Mistake) -> u8 {
 }
 
 fn check_range(notes: [Note], range: Range, script: Script, file_name: Str) -> u8 {
+  spec outside =
+    notes.count(note => not (range.lowest.key() <= note.pitch().key() <= range.highest.key()))
+  claim result == if outside == 0 { 0 } else { 1 }
+  claim tracing.explain.calls.size == outside
+
   unplayable = range.unplayable(notes)
   if unplayable.is_empty() { return 0 }
 
@@ -54,6 +66,21 @@ fn check_range(notes: [Note], range: Range, script: Script, file_name: Str) -> u
 }
 
 fn run(file_name: Str, text: Str, other_range: Range?) -> u8 {
+  // What's listed is the whole piece of a script that was read to its end and is within the limits.
+  claim before print_notes(notes, grid) {
+    last syntax.parse(parsed) returned script
+      and parsed == text
+      and grid == script.grid
+      and last evaluate.piece(evaluated) returned piece
+      and identical(evaluated, script)
+      and last listing.in_playing_order(unsorted) returned sorted
+      and identical(unsorted, piece)
+      and identical(notes, sorted)
+  }
+
+  claim (result == 2) == report_mistake called
+  claim (result == 2) == not print_notes called
+
   script = syntax.parse(text) catch stopped {
     return report_mistake(file_name, limits.first_mistake(stopped))
   }
