@@ -201,7 +201,7 @@ fn expect_as_predicted(predicted: Prediction) {
   outcome = run_script(predicted.script)
   expect outcome.stdout == predicted.stdout
   expect outcome.stderr == predicted.stderr
-  expect outcome.exit_code == if predicted.stderr == "" { 0 } else { 1 }
+  expect outcome.exit_code == predicted.exit_code
 }
 
 test "the list and the traces match the model's" (seed: u32, definitions: Definitions)
@@ -211,6 +211,13 @@ test "the list and the traces match the model's" (seed: u32, definitions: Defini
 
 test "they match on the scripts that are known to use the whole language" with scenarios {
   with_tool(() => for predicted in model.samples() { expect_as_predicted(predicted) })
+}
+
+test "of the mistakes in a generated script, the first is reported" (
+  seed: u32,
+  definitions: Definitions,
+) with scenarios {
+  with_tool(() => expect_as_predicted(model.predict(seed, definitions, mistake_odds: 0.1)))
 }
 
 test "a script can't send escape codes to the terminal" with scenarios {

@@ -79,6 +79,8 @@ type Composer {
   column: Int = 1,
   owner: Text = "",
   motifs: List<Music> = [],
+  mistake_odds: F64,
+  first_mistake: Text? = none,
 }
 
 // Writes a word, after any kind of gap, and returns where it is.
@@ -137,7 +139,24 @@ fn Composer.phrase(edit self, depth: Int) -> Music {
 // Longer motifs aren't used again, or a script could grow without bound.
 const longest_reused = 40
 
+// Items that are mistakes wherever they stand. Some are found in reading, and some by the limits.
+table Blunder | word: Str   | rest: Str                 | message: Str {
+  undefined   | "tune"      | ""                        | "no motif named `tune` is defined before this point"
+  bad_pitch   | "H4"        | ""                        | "expected a pitch such as C4, F#3 or Bb5, but found `H4`"
+  too_high    | "transpose" | "( B2147483647 , up m2 )" | "this gives a note too many octaves, sharps or flats to count"
+}
+
+fn Composer.blunder(edit self) {
+  blunder = Blunder.all[@rng.below(Blunder.all.size)]
+  source = @write(blunder.word)
+  @write_all(blunder.rest)
+  if @first_mistake is none {
+    @first_mistake = "s.motif:{source.place}: {blunder.message}\n"
+  }
+}
+
 fn Composer.plain_item(edit self) -> Music {
+  if @mistake_odds > 0 and @rng.chance(@mistake_odds) { @blunder() }
   if @motifs.size > 0 and @rng.chance(0.5) {
     chosen = if @rng.chance(0.5) { @motifs.size - 1 } else { @rng.below(@motifs.size) }
     if @motifs[chosen].sounds.size <= longest_reused {
@@ -275,13 +294,13 @@ fn listing(sounds: [Sound]) -> Text {
 }
 
 // What the tool prints when it runs the script as s.motif.
-pub data Prediction { script: Text, stdout: Text, stderr: Text }
+pub data Prediction { script: Text, exit_code: Int, stdout: Text, stderr: Text }
 
 pub type Definitions = Int where 0 <= it <= 12
 
 // The `play` and the `range` may stand anywhere among the definitions.
-pub fn predict(seed: u32, definitions: Definitions) -> Prediction {
-  var composer = Composer { rng: random.new(seed) }, played = Music {}
+pub fn predict(seed: u32, definitions: Definitions, mistake_odds: F64 = 0) -> Prediction {
+  var composer = Composer { rng: random.new(seed), mistake_odds }, played = Music {}
   ends = [composer.tone(), composer.tone()].sorted_by(tone => tone.semitones())
   range_at = composer.rng.between(0, definitions)
   play_at = if composer.rng.chance(0.7) {
@@ -299,11 +318,18 @@ pub fn predict(seed: u32, definitions: Definitions) -> Prediction {
     if at < definitions { composer.motifs.push(composer.statement("m{at}")) }
   }
 
+  script = composer.script
+  if composer.first_mistake is some(stderr) {
+    return Prediction { script, exit_code: 2, stdout: "", stderr }
+  }
+
   sounds = played.sounds.sorted_by(sound => (sound.from, sound.tone.semitones()))
+  stderr = report(sounds, ends[0], ends[1])
   Prediction {
-    script: composer.script,
+    script,
+    exit_code: if stderr == "" { 0 } else { 1 },
     stdout: listing(sounds),
-    stderr: report(sounds, ends[0], ends[1]),
+    stderr,
   }
 }
 
