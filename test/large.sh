@@ -46,3 +46,16 @@ code=0
 test "$code" -eq 2
 test ! -s out
 grep -q '^<stdin>:42:1: this takes more than' err
+
+# A piece may take exactly 50 million notes to build: 1,000 in each of 49,999 motifs and the `play`.
+awk 'BEGIN {
+  printf "m1 ="
+  for (i = 0; i < 1000; i++) printf " C4"
+  for (i = 2; i < 50000; i++) printf "\nm%d = m%d", i, i - 1
+  print "\nplay m49999"
+}' > most.motif
+"$PROGRAM" most.motif > out
+test "$(wc -l < out)" -eq 1001
+code=0
+{ cat most.motif; echo C4; } | "$PROGRAM" > out 2> err || code=$?
+test "$code" -eq 2
