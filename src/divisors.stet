@@ -8,17 +8,7 @@ pub proof fn reduces_fully(top: Int, bottom: Int) {
   claim (top / common).gcd(bottom / common) == 1
 
   left_over = (top / common).gcd(bottom / common)
-  divides_product(top, common, left_over)
-  divides_product(bottom, common, left_over)
   prove common % (common * left_over) == 0
-}
-
-proof fn divides_product(n: Int, first: Int, second: Int) {
-  require n >= 0, first > 0, second > 0, n % first == 0, n / first % second == 0
-
-  claim n % (first * second) == 0
-
-  division_is_unique(n, first * second, n / first / second, 0)
 }
 
 // No common multiple of `a` and `b` is less than their product over their greatest common divisor.
@@ -29,8 +19,6 @@ pub proof fn is_least_multiple(a: Int, b: Int, multiple: Int) {
   claim a * (b / b.gcd(a)) <= multiple
 
   cofactors_are_large(b, a, multiple / b, multiple / a)
-  prove b / b.gcd(a) <= multiple / a
-  mul_monotonic(b / b.gcd(a), multiple / a, a)
 }
 
 // This follows Euclid's algorithm, which takes the smaller number from the larger.
@@ -42,19 +30,8 @@ proof fn cofactors_are_large(a: Int, b: Int, x: Int, y: Int) {
 
   if a > b {
     cofactors_are_large(a - b, b, x, y - x)
-    subtracting_keeps_gcd(a, b)
   } else if a < b {
     cofactors_are_large(a, b - a, x - y, y)
-    subtracting_keeps_gcd(b, a)
     prove a.gcd(b) == b.gcd(a) and a.gcd(b - a) == (b - a).gcd(a)
   }
-}
-
-proof fn subtracting_keeps_gcd(a: Int, b: Int) {
-  require 0 < b < a <= Int.max_value()
-
-  claim (a - b).gcd(b) == a.gcd(b)
-
-  prove (a - b) % a.gcd(b) == 0
-  prove a % (a - b).gcd(b) == 0
 }

@@ -31,6 +31,7 @@ fn build(script: Script) -> Motif {
   is_played = script.played()
   var scope = Scope { grid: script.grid, defined: [] }
   for at, definition in script.definitions[..script.play] {
+    // Skipping a motif changes nothing about the ones that are built.
     invariant scope.agrees_with(context_at(script, at))
 
     proof meaning.first_excess_stays(script, at + 1, script.definitions.size)

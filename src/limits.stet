@@ -35,7 +35,6 @@ pub fn check(script: Script) {
     invariant survey.agrees_with(context_at(script, at)) and first_excess(script, at) is none
     invariant at <= script.play or meaning.piece(script).sounds.size <= most_notes
 
-    proof meaning.first_excess_stays(script, at + 1, script.definitions.size)
     survey.defined.push(survey.phrase(definition.phrase, proof_only(context_at(script, at))))
     if at == script.play and notes_to_build(survey.defined, script.played()) > most_notes {
       fail definition.place.mistake(
