@@ -85,19 +85,44 @@ A motif that isn't played is checked but never built. Those that are played are 
 piece of a million notes takes about a second and 300 MB.
 
 ## What's proved, and what's tested
-These are proved of the operations on motifs, for every input:
-- Transposition moves every note by exactly the interval's letters and semitones, and inversion
-  mirrors both counts. The counts allow only one spelling. Either is refused only if a note would
-  have too many octaves or accidentals to hold.
-- Reversal mirrors every note within the whole motif. Any two notes keep the gap between them, and
-  sound together for as long as they did. Layered parts keep their own timing.
-- No transformation loses or adds a note, or changes its length.
-- Each transformation adds just its own step to each note's trail, each step explains the pitch
-  that follows it, and a note's history lists its whole trail in order.
-- The range check picks exactly the notes whose keys are outside the range.
-- The list is sorted by start and keeps every note, and turning a length into ticks rounds nothing.
+The proofs begin once a script has been read. These hold for every input:
+- **The piece is what the script means,** as src/meaning.stet defines it. Each item applies its own
+  operation, with its own interval, axis, part number and place. A phrase plays its items in order,
+  and a name stands for its definition's music.
+- **Spelling.** Transposition moves every note by exactly the interval's letters and semitones, and
+  inversion mirrors both counts. The counts allow only one spelling. A pitch's step and key follow
+  the staff and the keyboard from middle C, and its printed name is its letter, accidentals and
+  octave, and reads back as the same pitch.
+- **Alignment.** Reversal mirrors every note within the whole motif. Any two notes keep the gap
+  between them, and sound together for as long as they did. Layered parts keep their own timing. No
+  transformation loses or adds a note, or changes its length.
+- **Time.** A length has the value of the fraction that was written. Refining the grid for it keeps
+  every earlier length on the grid, and is refused only if the finer grid can't be held. Turning a
+  length into ticks rounds nothing, and a printed time is exactly the time that was counted, in
+  lowest terms.
+- **The list** is the heading and one row for each note of the piece. It goes by start, then from
+  low to high, and then in the order of the parts. A script that is refused gets no list.
+- **The range check** picks exactly the notes whose keys are outside the range that it's given, makes
+  as many traces as there are such notes, and gives exit code 1 just when there are any.
+- **Trails.** A note's trail has the written note and then each transformation, in order. Each step
+  explains the pitch that follows it, and a note's history lists its whole trail.
+- **Limits.** Music that is too long to time, or a note with too many octaves or accidentals, is
+  always refused, played or not. The place given is the first such in the script, unless the `play`
+  has already been refused for its size. Nothing else that was read is refused, and a piece that is
+  accepted has at most 50 million notes.
 
-The rest is only tested: which step and key a pitch has, reading a script, calling the right
-operations for it, choosing the ticks, and printing the list and the traces. Besides examples and
-damaged scripts, whole runs on generated scripts are compared with a separate model that spells by
-the line of fifths (src/model.tests). That a length falls on a whole tick is checked at run time.
+These are only tested:
+- Reading a script: its tokens and places, names, intervals and grammar, and which texts are refused.
+  That includes what the parser keeps when it stops, and so which comes first of a mistake in reading
+  and going past a limit.
+- Counting the notes that a piece takes to build, and so just when it's refused for its size.
+- Choosing between `--range` and the script's range, and running the check on it.
+- The words of the heading, the traces and the mistakes, and that the last two reach standard error.
+
+Besides examples and damaged scripts, whole runs on generated scripts are compared, byte for byte, with
+a separate model that spells by the line of fifths (src/model.tests). Those scripts nest every kind
+of call, and some have mistakes planted in them. test/large.sh runs the largest ones.
+
+Three things are checked at run time, and would stop the tool with a panic and no list: that the
+parser put every length on the grid, that each name refers to an earlier definition, and that each
+motif which the piece uses was built.
