@@ -20,6 +20,9 @@ pub fn piece(script: Script) -> Motif {
   claim if succeeds { heard(result) == meaning.piece(script) }
   claim build never failed
 
+  // It refuses just what the limits do, with their mistake.
+  claim if limits.check(script) fails mistake { fails mistake } else { succeeds }
+
   limits.check(script)
   build(script) catch Overflow(_) { panic("a script that is within the limits can be built") }
 }

@@ -78,6 +78,13 @@ fn run(file_name: Str, text: Str, other_range: Range?) -> u8 {
       and identical(notes, sorted)
   }
 
+  claim print_notes.calls.size <= 1
+
+  // A script that was read is refused only by the limits, and a refused script gets no list.
+  claim before report_mistake(_, reported) {
+    syntax.parse failed _ or any evaluate.piece(_) failed found { found == reported }
+  }
+
   claim (result == 2) == report_mistake called
   claim (result == 2) == not print_notes called
 
