@@ -135,6 +135,14 @@ test "a lone carriage return ends a comment" with scenarios {
   })
 }
 
+test "a line separator in a comment doesn't hide the notes after it" with scenarios {
+  with_tool(() => {
+    expect run_script("play C4 // thème\u{2028}D4") == refuses(
+      "s.motif:1:17: expected a note, a rest or a motif, but found an unusual line break (U+2028)"
+    )
+  })
+}
+
 test "a script can come from standard input" with scenarios {
   with_tool(() => {
     expect run_command("", input: "play A4") == plays(["0 1 A4 69"])
