@@ -103,3 +103,25 @@ test "a definition is played if the `play` leads to it, through any calls" {
     """)
   expect script.played() == [true, true, false, true, false, true, true, true]
 }
+
+// Returns how many items the script plays, or else the place of its mistake.
+fn items_or_place(text: Str) -> Text {
+  script = parse(text) catch Stopped { mistake, .. } { return mistake.place.text() }
+  script.definitions[script.play].phrase.items.size.with_noun("item")
+}
+
+// Unicode's rules for breaking lines (UAX #14) have seven characters that force a break, and the
+// last of them is U+2029.
+test "a comment never runs on past a line break, and may hold any other character" {
+  (before, column) = each(("play C4 //", 11), ("\u{feff}play C4 // ♯ é ", 16))
+  for code in 0..0x3000 {
+    character = Char.of(u32(code)) else panic("the surrogates start higher")
+    expected: Text = match code {
+      0x0a | 0x0d => "3 items"
+      0x0b | 0x0c | 0x85 | 0x2028 | 0x2029 => "1:{column}"
+      else => "2 items"
+    }
+
+    expect items_or_place("{before}{character}D4\nE4") == expected
+  }
+}
