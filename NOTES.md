@@ -30,7 +30,8 @@
 - "First" means first found in reading from the top, so a call or a `play` is judged after what's
   inside it. Time is judged on the finest division of the beat that was read, even on a later line.
 - A file that can't be read, or isn't UTF-8, is refused as a whole, with no place.
-- A line, and so a comment, ends at LF, CR LF or a lone CR.
+- A line, and so a comment, ends at LF, CR LF or a lone CR. Editors disagree on the other breaks
+  (VT, FF, U+0085, U+2028 and U+2029), so each is a mistake, even in a comment.
 - `play`, `range`, `r`, `transpose`, `invert`, `reverse` and `layer` can't name a motif.
 - Parts that sound the same key at the same time each keep their note, in the order of the parts.
 - A note that is played several times out of range is traced each time.

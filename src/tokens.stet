@@ -1,4 +1,5 @@
 // Splits a script into words and punctuation. Line breaks mean no more than spaces do.
+import unicode
 import ./place { Mistake, Place }
 
 // The text is empty for the token that marks the end of the script.
@@ -8,8 +9,32 @@ pub fn Token.is_end(self) -> Bool { @text.is_empty() }
 
 // Returns the mistake of finding this token in place of what was `wanted`.
 pub fn Token.unexpected(self, wanted: Str) -> Mistake {
-  found = if @is_end() { "the end of the script" } else { "`{@text}`" }
-  @place.mistake("expected {wanted}, but found {found}")
+  @place.mistake("expected {wanted}, but found {@describe()}")
+}
+
+fn Token.describe(self) -> Text {
+  if @is_end() { return "the end of the script" }
+  if @text.char_list() is [only] and is_unusual_break(only) {
+    return "an unusual line break (U+{Int(only).hex(4).upper_ascii()})"
+  }
+
+  "`{@text}`"
+}
+
+// Some editors break the line at these and some don't, so there's no telling whether what follows
+// one in a comment is music. They are a mistake wherever they stand.
+fn is_unusual_break(character: Char) -> Bool {
+  character is '\u{b}' | '\u{c}' | '\u{85}' | '\u{2028}' | '\u{2029}'
+}
+
+// Returns a token for the first unusual break in a line. Nothing in the grammar accepts one.
+fn find_unusual_break(line: Str, number: Int) -> Token? {
+  (at, character) =
+    try unicode.char_indices(line).first_where(((_, each)) => is_unusual_break(each))
+  Token {
+    text: line[at..at + character.utf8_size()],
+    place: Place { line: number, column: line[..at].char_count() + 1 },
+  }
 }
 
 const line_ends = ascii_set("\r\n")
@@ -36,7 +61,7 @@ pub type Tokens { all: List<Token>, next: Size }
 pub fn Tokens.new(script: Str) -> Tokens {
   var all = List<Token>(), end = Place { line: 1, column: 1 }
   for index, line in split_lines(script.trim_prefix("\u{feff}")) {
-    (code, _) = line.cut_text("//")
+    (code, comment) = line.cut_text("//")
 
     // Columns can count bytes, because the first word that isn't ASCII is already a mistake.
     var at = code.skip(0, spaces)
@@ -46,6 +71,10 @@ pub fn Tokens.new(script: Str) -> Tokens {
       all.push(Token { text: rest[..size], place: Place { line: index + 1, column: at + 1 } })
       end = Place { line: index + 1, column: at + size + 1 }
       at = code.skip(at + size, spaces)
+    }
+
+    if comment is not none and find_unusual_break(line, index + 1) is some(token) {
+      all.push(token)
     }
   }
 
