@@ -235,6 +235,17 @@ test "a script can't send escape codes to the terminal" with scenarios {
   })
 }
 
+test "nor can its file's name, in a mistake or in a trace" with scenarios {
+  (name, shown) = each(("a\u{1b}[8m", "a\u{fffd}[8m"), ("a\nb", "a\u{fffd}b"))
+  with_tool(() => {
+    write_file(name, "range C5 to C6 play C4")
+    expect run_command("'{name}'").stderr.contains("\n  {shown}:1:21  in play  C4  written\n")
+    write_file(name, "play x")
+    expect run_command("'{name}'")
+      == refuses("{shown}:1:6: no motif named `x` is defined before this point")
+  })
+}
+
 const every_feature = """
   range C4 to C6 // flute
   a = C[7#]4:3/2 r:1/3 Bb-1
