@@ -39,3 +39,4 @@
 - A trace gives an interval by its name, however the script wrote it, or by its counts if it is
   more than once augmented or diminished.
 - An interval's counts may be negative, as in `up 1 letter -1 semitones`, and `down` negates both.
+- A control character in a script or in its file's name is shown as U+FFFD in a mistake or a trace.

@@ -42,9 +42,9 @@ fn print_notes(notes: [Note], grid: Grid) {
 }
 
 fn report_mistake(file_name: Str, mistake: Mistake) -> u8 {
-  // The message may quote any part of the script.
-  message = printf.replace_control_chars(mistake.message)
-  io.print_error("{file_name}:{mistake.place.text()}: {message}")
+  // The file may have any name, and the message may quote any part of the script.
+  report = "{file_name}:{mistake.place.text()}: {mistake.message}"
+  io.print_error(printf.replace_control_chars(report))
   exit_bad_input
 }
 
