@@ -190,9 +190,18 @@ test "a piece that is too large to hold is blamed on the `play`" with scenarios 
 test "a file that can't be read is refused" with scenarios {
   with_tool(() => {
     expect run_command("x") == refuses("motif: \"x\": no such file or folder")
-    write_file("binary", [0xff, 0xfe])
-    expect run_command("binary") == refuses("motif: binary isn't UTF-8 text")
     expect run_command("--help").stdout.contains("usage")
+  })
+}
+
+const not_utf8 = "this isn't UTF-8 text; save the script as UTF-8"
+
+test "a script in another encoding is refused at its first bad byte" with scenarios {
+  with_tool(() => {
+    write_file("latin1", concat(["play C4\n  D4 // th", [u8(0xe8)], "me"]))
+    expect run_command("latin1") == refuses("latin1:2:11: {not_utf8}")
+    write_file("binary", [0xff, 0xfe])
+    expect run_command("binary") == refuses("binary:1:1: {not_utf8}")
   })
 }
 
