@@ -103,6 +103,9 @@ fn run(file_name: Str, text: Str, other_range: Range?) -> u8 {
 }
 
 fn main() -> u8 {
+  // Once a script's bytes are in, it gets either a list or a mistake with its place.
+  claim io.Reader.read_all never returned _ or print_notes called or report_mistake called
+
   options = cli.read<Options>("motif") catch e { return cli.report(e) }
   file_name = if options.script is some(file) { "{file.text()}" } else { "<stdin>" }
   bytes = io.reader_or_stdin(options.script?.path()).read_all() catch e {

@@ -205,6 +205,24 @@ test "a script in another encoding is refused at its first bad byte" with scenar
   })
 }
 
+test "the bad byte's place counts lines and characters, whatever comes before it" (
+  earlier: List<Text>,
+  last: Text,
+) with scenarios {
+  (mark, line_end) = each(("", "\n"), ("\u{feff}", "\r\n"), ("", "\r"))
+  lines = (earlier + [last]).map(text => "//" + text.replace("\r", "").replace("\n", ""))
+  place = "{lines.size}:{lines[lines.size - 1].char_count() + 1}"
+
+  // The last is a character that is cut short by the end of the file.
+  endings: List<List<u8>> = [[0xff, '\n', 0xff], [0xe8, 'm', 'e'], [0xe2, 0x99]]
+  with_tool(
+    () => for ending in endings {
+      write_file("s", concat([mark, lines.join(line_end), ending]))
+      expect run_command("s") == refuses("s:{place}: {not_utf8}")
+    }
+  )
+}
+
 test "a reader that goes away ends the tool with 141" with scenarios {
   with_tool(() => {
     write_file("s.motif", "play C4")
