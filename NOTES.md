@@ -29,7 +29,7 @@
 - Only a script's first mistake is reported. One in a motif that is never played still counts.
 - "First" means first found in reading from the top, so a call or a `play` is judged after what's
   inside it. Time is judged on the finest division of the beat that was read, even on a later line.
-- A file that can't be read, or isn't UTF-8, is refused as a whole, with no place.
+- A file that isn't UTF-8 is refused at its first bad byte, before any other mistake is looked for.
 - A line, and so a comment, ends at LF, CR LF or a lone CR. Editors disagree on the other breaks
   (VT, FF, U+0085, U+2028 and U+2029), so each is a mistake, even in a comment.
 - `play`, `range`, `r`, `transpose`, `invert`, `reverse` and `layer` can't name a motif.

@@ -13,6 +13,7 @@ import ./listing
 import ./motif { Note }
 import ./place { Mistake }
 import ./syntax { Script }
+import ./tokens
 import ./tracing
 
 // Runs a motif script, or standard input if none is named, and prints a timed list of its notes.
@@ -112,6 +113,6 @@ fn main() -> u8 {
     return io.report(exit_bad_input, "motif: {e}")
   }
 
-  text = bytes.utf8() else return io.report(exit_bad_input, "motif: {file_name} isn't UTF-8 text")
+  text = tokens.decode(bytes) catch mistake { return report_mistake(file_name, mistake) }
   run(file_name, text, options.range)
 }

@@ -42,10 +42,10 @@ const spaces = ascii_set(" \t")
 const punctuation = ascii_set("(),=")
 const word_ends = ascii_set(" \t(),=")
 
-// Splits at LF, CR LF or a lone CR. `Str.lines` leaves a lone CR in its line, where a comment would
-// run on past it and swallow the notes that follow.
+// Splits at LF, CR LF or a lone CR, and drops a byte-order mark. `Str.lines` leaves a lone CR in
+// its line, where a comment would run on past it and swallow the notes that follow.
 fn split_lines(script: Str) -> List<Str> {
-  var lines = List<Str>(), rest = script
+  var lines = List<Str>(), rest = script.trim_prefix("\u{feff}")
   while rest.find_in(line_ends) is some(end) {
     lines.push(rest[..end])
     rest = rest[end..].strip_prefix("\r\n") else rest[end + 1..]
@@ -55,12 +55,26 @@ fn split_lines(script: Str) -> List<Str> {
   lines
 }
 
+// Returns the text of a script's file, or fails at the first byte that isn't UTF-8.
+pub fn decode(bytes: [u8]) -> Str {
+  claim if succeeds { result.bytes == bytes }
+  claim fails == (bytes.utf8() is none)
+
+  sound = bytes[..bytes.find_invalid_utf8() else bytes.size]
+  text = sound.utf8() else panic("all that comes before the first bad byte is UTF-8")
+  if sound.size == bytes.size { return text }
+
+  lines = split_lines(text)
+  place = Place { line: lines.size, column: lines[lines.size - 1].char_count() + 1 }
+  fail place.mistake("this isn't UTF-8 text; save the script as UTF-8")
+}
+
 // A script's tokens, and how many have been read.
 pub type Tokens { all: List<Token>, next: Size }
 
 pub fn Tokens.new(script: Str) -> Tokens {
   var all = List<Token>(), end = Place { line: 1, column: 1 }
-  for index, line in split_lines(script.trim_prefix("\u{feff}")) {
+  for index, line in split_lines(script) {
     (code, comment) = line.cut_text("//")
 
     // Columns can count bytes, because the first word that isn't ASCII is already a mistake.
