@@ -62,6 +62,16 @@ test "an interval has a direction, and a name or both counts" {
   expect interval_in("up 1 letters -2 semitones") == (1, -2)
 }
 
+test "an interval has the same limit by its name as by its counts" {
+  expect interval_in("up P1252698795") == (1252698794, 2147483647)
+  expect interval_in("up 1252698794 letters 2147483647 semitones") == (1252698794, 2147483647)
+  expect mistake_in("play transpose(C4, up 1252698794 letters 2147483648 semitones)")
+    == "1:42: expected a number of semitones, but found `2147483648`"
+  name = each("A1252698795", "P7000000001")
+  expect mistake_in("play transpose(C4, up {name})")
+    == "1:23: expected an interval such as M3, P5 or `2 letters 4 semitones`, but found `{name}`"
+}
+
 test "a transformation needs all of its parts" {
   expect mistake_in("play transpose(C4, M3)") == "1:20: expected `up` or `down`, but found `M3`"
   expect mistake_in("play transpose(C4, up 4 semitones)")
