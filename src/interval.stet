@@ -55,6 +55,10 @@ pub proof fn moving_back_restores_spelling(from: Pitch, interval: Interval, axis
 
 // Reads the name of an interval that goes up, such as P5, m3, A4 or dd7.
 pub fn Interval.parse_name(name: Str) -> Interval? {
+  claim if result is some(size) {
+    size.letters.abs() <= 1 << 31 and size.semitones.abs() <= 1 << 31
+  }
+
   digits_at = try name.find_in(digits)
   number = try pitch.parse_whole(name[digits_at..])
   if number == 0 { return none }
@@ -63,7 +67,8 @@ pub fn Interval.parse_name(name: Str) -> Interval? {
   letters = number - 1
   letter = Letter.all[letters % 7]
   alteration = try parse_quality(name[..digits_at], is_perfect: letter is :c | :f | :g)
-  Interval { letters, semitones: try Count.of(letters / 7 * 12 + letter.above_c + alteration) }
+  semitones = letters / 7 * 12 + letter.above_c + alteration
+  Interval { letters: try i32.of(letters), semitones: try i32.of(semitones) }
 }
 
 const digits = ascii_set("0123456789")

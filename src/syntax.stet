@@ -241,7 +241,9 @@ fn read_axis(edit tokens: Tokens) -> Pitch {
 // Reads a comma, and an interval such as `down P5` or `up 2 letters 4 semitones`.
 fn read_interval(edit tokens: Tokens) -> Interval {
   // However it's written, each count is within README.md's limit.
-  claim if succeeds { result.letters.abs() <= 1 << 31 and result.semitones.abs() <= 1 << 31 }
+  claim if succeeds {
+    result.letters.abs() <= 1 << 31 and result.semitones.abs() <= 1 << 31
+  }
 
   tokens.need(",")
   direction = tokens.read()
