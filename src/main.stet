@@ -89,6 +89,27 @@ fn run(file_name: Str, text: Str, other_range: Range?) -> u8 {
   claim (result == 2) == report_mistake called
   claim (result == 2) == not print_notes called
 
+  // A list that couldn't be written is never taken for a success.
+  claim (result == 3) == print_notes failed _
+
+  // The notes that were listed are checked, against --range if there is one, or else the script's.
+  claim before check_range(notes, range, traced, _) {
+    last syntax.parse(_) returned script
+      and identical(traced, script)
+      and range == (other_range else script.range)
+      and last listing.in_playing_order(_) returned sorted
+      and identical(notes, sorted)
+  }
+
+  // The check is skipped only if there is no range, and its answer is the exit code.
+  claim print_notes never returned _
+    or check_range called
+    or (result == 0
+      and other_range is none
+      and any syntax.parse(_) returned script { script.range is none })
+
+  claim every check_range(_, _, _, _) returned code { result == code }
+
   script = syntax.parse(text) catch stopped {
     return report_mistake(file_name, limits.first_mistake(stopped))
   }
@@ -106,6 +127,16 @@ fn run(file_name: Str, text: Str, other_range: Range?) -> u8 {
 fn main() -> u8 {
   // Once a script's bytes are in, it gets either a list or a mistake with its place.
   claim io.Reader.read_all never returned _ or print_notes called or report_mistake called
+
+  // What's run is all that was read, with the command's --range, and the exit code is passed on.
+  claim before run(_, text, range) {
+    last io.Reader.read_all(_) returned bytes
+      and text.bytes == bytes
+      and last cli.read<Options>(_) returned options
+      and range == options.range
+  }
+
+  claim every run(_, _, _) returned code { result == code }
 
   options = cli.read<Options>("motif") catch e { return cli.report(e) }
   file_name = if options.script is some(file) { "{file.text()}" } else { "<stdin>" }
