@@ -50,10 +50,20 @@ fn report_mistake(file_name: Str, mistake: Mistake) -> u8 {
 }
 
 fn check_range(notes: [Note], range: Range, script: Script, file_name: Str) -> u8 {
-  spec outside =
-    notes.count(note => not (range.lowest.key() <= note.pitch().key() <= range.highest.key()))
-  claim result == if outside == 0 { 0 } else { 1 }
-  claim tracing.explain.calls.size == outside
+  spec outside = notes.filter(
+    note => note.pitch().key() < range.lowest.key() or note.pitch().key() > range.highest.key()
+  )
+  claim result == if outside.is_empty() { 0 } else { 1 }
+  claim tracing.explain.calls.size == outside.size
+
+  // Each of those notes gets its own trace, in the order of the list, and each trace is printed.
+  claim before tracing.explain(note, against, _, _) {
+    tracing.explain.calls.size < outside.size
+      and identical(note, outside[tracing.explain.calls.size])
+      and against == range
+  }
+
+  claim after tracing.explain(_, _, _, _) returned text { io.print_error(text) called }
 
   unplayable = range.unplayable(notes)
   if unplayable.is_empty() { return 0 }
