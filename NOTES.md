@@ -28,7 +28,9 @@
 ## Other rules
 - Only a script's first mistake is reported. One in a motif that is never played still counts.
 - "First" means first found in reading from the top, so a call or a `play` is judged after what's
-  inside it. Time is judged on the finest division of the beat that was read, even on a later line.
+  inside it. But if its music is already past a limit when a mistake in reading cuts it short, the
+  limit is reported. Time is judged on the finest division of the beat that was read, even on a
+  later line.
 - A file that isn't UTF-8 is refused at its first bad byte, before any other mistake is looked for.
 - A line, and so a comment, ends at LF, CR LF or a lone CR. Editors disagree on the other breaks
   (VT, FF, U+0085, U+2028 and U+2029), so each is a mistake, even in a comment.

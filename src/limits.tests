@@ -66,6 +66,14 @@ test "a mistake in reading is reported before any later one" {
   expect verdict("{mistake}\n{later}").starts_with("1:")
 }
 
+test "a call or a `play` that a mistake cuts short is judged on what came before the mistake" {
+  expect verdict("play transpose(B2147483647, up m2 x)") == "1:6: {too_far}"
+  expect verdict("play r:9223372036854775807 reverse(r y)") == "1:28: {too_long}"
+  expect verdict("play r:9223372036854775807 reverse(y r)").starts_with("1:36: no motif named `y`")
+  expect verdict("{doubled(40)}play m40 y") == "42:1: {too_many}"
+  expect verdict("{doubled(40)}play y m40").starts_with("42:6: no motif named `y`")
+}
+
 test "a length that comes after a mistake doesn't make earlier music too long" {
   expect verdict("play r:9223372036854775807\nx = y r:1/2").starts_with("2:5: no motif named `y`")
 }
