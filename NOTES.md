@@ -12,7 +12,12 @@
   whole piece.
 - **How large may a piece be?** The spec gives no limit, but 40 short lines can ask for a trillion
   notes. One that takes more than 50 million to build is a mistake at its `play`, which keeps the
-  memory to about 4 GB. The number is `most_notes` in src/outline.stet.
+  memory to about 4 GB. The number is `most_notes` in src/outline.stet. It also refuses a piece of
+  only 20,000 notes, if each of its 5,000 motifs is the one before and a bar more. To allow that,
+  motifs would have to share their notes, or be dropped after their last use.
+- **How finely may the beat be divided?** Into at most 2^63 - 1 equal parts, which all of a script's
+  lengths share, even those that aren't played. A piece with every length from 1/1 to 1/43 is a
+  mistake. To allow it, time would need numbers of any size.
 
 ## Rules that must always hold
 1. A transposed note is spelled by both counts of the interval. D up two letters and four
@@ -37,6 +42,7 @@
 - `play`, `range`, `r`, `transpose`, `invert`, `reverse` and `layer` can't name a motif.
 - Parts that sound the same key at the same time each keep their note, in the order of the parts.
 - A note that is played several times out of range is traced each time.
+- If the list can't be written, or its reader goes away as `head` does, the range isn't checked.
 - Rests aren't listed, so a piece of only rests prints just the heading.
 - A trace gives an interval by its name, however the script wrote it, or by its counts if it is
   more than once augmented or diminished.

@@ -81,11 +81,13 @@ on the smallest division of the beat that the script needs, and calls nest 1,000
 50 million notes to build, where a note counts once in the `play`, once in each motif that the `play`
 uses, and once for each call around it there. Going past one of those limits is reported as a mistake.
 
-A motif that isn't played is checked but never built. Those that are played are held in memory, and a
-piece of a million notes takes about a second and 300 MB.
+A motif that isn't played is checked but never built. Those that are played are each held whole in
+memory. A piece of a million notes that is made by doubling takes about a second and 300 MB. One that
+grows a bar at a time, as in `m2 = m1 bar`, costs far more: 5,000 bars of four notes reach the limit,
+and 3 GB. List the bars in one phrase instead.
 
 ## What's proved, and what's tested
-The proofs begin once a script has been read. These hold for every input:
+Most of the proofs begin once a script has been read. These hold for every input:
 - **The piece is what the script means,** as src/meaning.stet defines it. Each item applies its own
   operation, with its own interval, axis, part number and place. A phrase plays its items in order,
   and a name stands for its definition's music.
@@ -101,23 +103,25 @@ The proofs begin once a script has been read. These hold for every input:
   length into ticks rounds nothing, and a printed time is exactly the time that was counted, in
   lowest terms.
 - **The list** is the heading and one row for each note of the piece. It goes by start, then from
-  low to high, and then in the order of the parts. A script that is refused gets no list.
-- **The range check** picks exactly the notes whose keys are outside the range that it's given, makes
-  as many traces as there are such notes, and gives exit code 1 just when there are any.
+  low to high, and then in the order of the parts. A script gets either a list or a mistake with a
+  place, and never both.
+- **The range check** is run on the notes that were listed, against `--range` or else the script's
+  range. Each note outside it gets its own trace on standard error, in the list's order, and no other
+  note does. The exit code is then 1 if there are any, and 0 if there are none.
 - **Trails.** A note's trail has the written note and then each transformation, in order. Each step
   explains the pitch that follows it, and a note's history lists its whole trail.
 - **Limits.** Music that is too long to time, or a note with too many octaves or accidentals, is
   always refused, played or not. The place given is the first such in the script, unless the `play`
-  has already been refused for its size. Nothing else that was read is refused, and a piece that is
-  accepted has at most 50 million notes.
+  has already been refused for its size. A script that was read is refused for no other reason. A piece
+  that is accepted has at most 50 million notes, but that a smaller one is accepted is only tested.
 
 These are only tested:
 - Reading a script: its tokens and places, names, intervals and grammar, and which texts are refused.
   That includes what the parser keeps when it stops, and so which comes first of a mistake in reading
   and going past a limit.
 - Counting the notes that a piece takes to build, and so just when it's refused for its size.
-- Choosing between `--range` and the script's range, and running the check on it.
-- The words of the heading, the traces and the mistakes, and that the last two reach standard error.
+- What a trace prints from a note's history: its places, motif names, pitches and intervals.
+- The words of the heading and the mistakes, and that a mistake reaches standard error.
 
 Besides examples and damaged scripts, whole runs on generated scripts are compared, byte for byte, with
 a separate model that spells by the line of fifths (src/model.tests). Those scripts nest every kind
