@@ -1,6 +1,11 @@
 // What an instrument can play.
+import ./interval { Interval }
 import ./motif { Note }
 import ./pitch { Pitch }
+import ./place { Place }
+
+// The range is at sounding pitch. `sounds` leads from what the player reads to what is heard.
+pub data Instrument { name: Text, place: Place, range: Range, sounds: Interval }
 
 // Both ends can be played. Only the key counts, so B#3 is inside a range that starts at C4.
 pub data Range { lowest: Pitch, highest: Pitch } where lowest.key() <= highest.key()

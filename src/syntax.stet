@@ -1,6 +1,6 @@
 // Reads a script, and finds what each name stands for. It stops at the first mistake.
 import ./beats { Beats, Grid }
-import ./instrument { Range }
+import ./instrument { Instrument, Range }
 import ./interval { Interval }
 import ./pitch { Pitch }
 import ./place { Mistake, Place }
@@ -8,9 +8,14 @@ import ./tokens { Token, Tokens }
 
 // The definitions are in the order that they were written, and `play` says which of them is the
 // `play` statement. Each only uses the ones before it. Every length in the script falls on the
-// grid.
-pub data Script { definitions: List<Definition>, play: Size, range: Range?, grid: Grid }
-  where play < definitions.size
+// grid. The instruments are in the order that they were declared.
+pub data Script {
+  definitions: List<Definition>,
+  play: Size,
+  instruments: List<Instrument>,
+  range: Range?,
+  grid: Grid,
+} where play < definitions.size
 
 // Returns the name of the definition that a note or a transformation is written in, or "play".
 pub fn Script.name_at(self, place: Place) -> Str {
@@ -76,6 +81,8 @@ type Parser {
   range: Range? = none,
   definitions: List<Definition> = [],
   index_by_name: Map<Text, Size> = Map(),
+  instruments: List<Instrument> = [],
+  instrument_by_name: Map<Text, Size> = Map(),
   grid: Grid = Grid {},
   depth: Size = 0,
 }
@@ -90,6 +97,7 @@ pub fn parse(text: Str) -> Script {
   script = Script {
     definitions: take parser.definitions,
     play,
+    instruments: take parser.instruments,
     range: parser.range,
     grid: parser.grid,
   }
@@ -122,12 +130,14 @@ fn Parser.statement(edit self) {
   } else if first.text == "range" {
     if @range is not none { fail first.place.mistake("a script has only one `range`") }
     @range = read_range(edit @tokens, first.place)
+  } else if first.text == "instrument" {
+    @declare_instrument(first.place)
   } else {
-    fail first.unexpected("`NAME =`, `play` or `range`")
+    fail first.unexpected("`NAME =`, `play`, `range` or `instrument`")
   }
 }
 
-const reserved: List<Text> = ["play", "range", "r"]
+const reserved: List<Text> = ["play", "range", "instrument", "r"]
 const name_characters = ascii_set_where(c => c is 'a'..='z' | 'A'..='Z' | '0'..='9' | '_')
 
 // Notes begin with a capital, so a name can't be taken for one.
@@ -135,12 +145,37 @@ fn is_name(word: Str) -> Bool {
   word.get(0) is some('a'..='z') and word.skip(0, name_characters) == word.size
 }
 
-fn Parser.define(edit self, name: Token) {
+// `named` says what the name is for.
+fn check_name(name: Token, named: Str) {
   if not is_name(name.text) { fail name.unexpected("a name such as `theme` or `bass_2`") }
   if reserved.has(name.text) or Transformation.from_name(name.text) is not none {
-    fail name.place.mistake("`{name.text}` is a word of the language, so it can't name a motif")
+    fail name.place.mistake("`{name.text}` is a word of the language, so it can't name {named}")
+  }
+}
+
+fn Parser.declare_instrument(edit self, place: Place) {
+  name = @tokens.read()
+  check_name(name, "an instrument")
+  if @instrument_by_name.get(name.text) is some(earlier) {
+    fail name.place.mistake(
+      "`{name.text}` is already declared on line {@instruments[earlier].place.line}"
+    )
   }
 
+  range = read_range(edit @tokens, place)
+  sounds = read_sounds(edit @tokens)
+  @instrument_by_name[name.text] = @instruments.size
+  @instruments.push(Instrument { name: name.text, place, range, sounds })
+}
+
+// An instrument with no `sounds` is heard as it's written.
+fn read_sounds(edit tokens: Tokens) -> Interval {
+  if not tokens.accept(",") { return Interval { letters: 0, semitones: 0 } }
+  read_interval(edit tokens, after: "sounds", ends_statement: true)
+}
+
+fn Parser.define(edit self, name: Token) {
+  check_name(name, "a motif")
   if @index_by_name.get(name.text) is some(earlier) {
     fail name.place.mistake(
       "`{name.text}` is already defined on line {@definitions[earlier].place.line}"
@@ -173,7 +208,8 @@ fn Parser.phrase(edit self) -> Phrase {
 
 // A phrase may take many lines, and runs until the next statement begins.
 fn Parser.is_at_phrase_end(self) -> Bool {
-  @tokens.peek().text is "" | "," | ")" | "play" | "range" or @tokens.peek(1).text == "="
+  @tokens.peek().text is "" | "," | ")" | "play" | "range" | "instrument"
+    or @tokens.peek(1).text == "="
 }
 
 fn Parser.form(edit self, token: Token) -> Form {
@@ -205,7 +241,10 @@ fn Parser.call(edit self, which: Transformation, place: Place) -> Form {
   subject = @phrase()
   form: Form = match which {
     :transpose => {
-      by = read_interval(edit @tokens) catch mistake { return @stop_in_call(mistake, subject) }
+      by = read_interval(edit @tokens, after: ",") catch mistake {
+        return @stop_in_call(mistake, subject)
+      }
+
       :transpose(subject, by)
     }
     :invert => {
@@ -238,18 +277,20 @@ fn read_axis(edit tokens: Tokens) -> Pitch {
   read_pitch(tokens.read())
 }
 
-// Reads a comma, and an interval such as `down P5` or `up 2 letters 4 semitones`.
-fn read_interval(edit tokens: Tokens) -> Interval {
+// Reads the token `after`, and an interval such as `down P5` or `up 2 letters 4 semitones`.
+fn read_interval(edit tokens: Tokens, after: Str, ends_statement: Bool = false) -> Interval {
   // However it's written, each count is within README.md's limit.
   claim if succeeds {
     result.letters.abs() <= 1 << 31 and result.semitones.abs() <= 1 << 31
   }
 
-  tokens.need(",")
+  tokens.need(after)
   direction = tokens.read()
   if direction.text is not "up" | "down" { fail direction.unexpected("`up` or `down`") }
 
-  size = if tokens.peek(1).text is "letter" | "letters" {
+  // In `sounds down M2 letters = C4`, the word `letters` begins the next statement.
+  is_before_definition = ends_statement and tokens.peek(2).text == "="
+  size = if tokens.peek(1).text is "letter" | "letters" and not is_before_definition {
     letters = read_count(edit tokens, "letter")
     Interval { letters, semitones: read_count(edit tokens, "semitone") }
   } else {

@@ -39,7 +39,8 @@ test "a script plays one phrase" {
   expect mistake_in("play")
     == "1:5: expected a note, a rest or a motif, but found the end of the script"
   expect mistake_in("a =\nplay C4") == "2:1: expected a note, a rest or a motif, but found `play`"
-  expect mistake_in("C4 D4") == "1:1: expected `NAME =`, `play` or `range`, but found `C4`"
+  expect mistake_in("C4 D4")
+    == "1:1: expected `NAME =`, `play`, `range` or `instrument`, but found `C4`"
 }
 
 test "a bad note or length is a mistake" {
@@ -102,6 +103,54 @@ test "a script may give one range, anywhere" {
   expect mistake_in("range C4 to C5\nrange C4 to C6") == "2:1: a script has only one `range`"
   expect mistake_in("range C5 to C4") == "1:1: a range goes from its lowest note to its highest"
   expect mistake_in("range C4 C5") == "1:10: expected `to`, but found `C5`"
+}
+
+const flute = "instrument flute C4 to C7"
+
+test "instruments may be declared anywhere, and end the phrase before them" {
+  script = parse("flute = C4 {flute} play flute\ninstrument cello C2 to A5")
+  expect script.instruments.map(each => each.name) == ["flute", "cello"] and script.range is none
+  expect script.instruments[1].range == Range { lowest: named("C2"), highest: named("A5") }
+  expect script.definitions.map(each => each.phrase.items.size) == [1, 1]
+}
+
+fn sounds_in(text: Str) -> (Int, Int) {
+  sounds = parse("{flute}{text} play C4").instruments[0].sounds
+  (sounds.letters, sounds.semitones)
+}
+
+test "`sounds` takes any interval that `transpose` does, and may be left out" {
+  interval = each("down M2", "up P8", "down 4 letters 7 semitones", "up 1 letter -1 semitones")
+  expect sounds_in(", sounds {interval}") == interval_in(interval)
+  expect sounds_in("") == (0, 0)
+}
+
+test "a motif that follows a declaration may be named by one of its words" {
+  name = each("sounds", "letter", "letters", "semitones", "to", "down")
+  expect sounds_in("\n{name} = C4") == (0, 0)
+  expect sounds_in(", sounds down M2\n{name} = C4") == (-1, -2)
+  expect sounds_in(", sounds down 1 letter 2 semitones\n{name} = C4") == (-1, -2)
+}
+
+test "an instrument is named as a motif is, and only once" {
+  expect mistake_in("{flute}\n{flute}") == "2:12: `flute` is already declared on line 1"
+  expect mistake_in("instrument C4 to C7")
+    == "1:12: expected a name such as `theme` or `bass_2`, but found `C4`"
+  word = each("instrument", "play", "range", "r", "layer")
+  expect mistake_in("instrument {word} C4 to C7")
+    == "1:12: `{word}` is a word of the language, so it can't name an instrument"
+  expect mistake_in("{word} = C4")
+    == "1:1: `{word}` is a word of the language, so it can't name a motif"
+}
+
+test "a declaration needs all of its parts, and a backward range is blamed on `instrument`" {
+  expect mistake_in("play C4 instrument flute C7 to C4")
+    == "1:9: a range goes from its lowest note to its highest"
+  expect mistake_in("instrument flute C4 C7") == "1:21: expected `to`, but found `C7`"
+  expect mistake_in("{flute}, down M2") == "1:28: expected `sounds`, but found `down`"
+  expect mistake_in("{flute}, sounds M2") == "1:35: expected `up` or `down`, but found `M2`"
+  expect mistake_in("{flute} sounds down M2")
+    == "1:27: expected `NAME =`, `play`, `range` or `instrument`, but found `sounds`"
 }
 
 test "a definition is played if the `play` leads to it, through any calls" {
