@@ -79,6 +79,7 @@ fn Scope.item(self, item: Item, context: ProofOnly<Context>) -> Motif {
     :transpose(subject, by) => @phrase(subject, context).transposed(by, item.place)
     :invert(subject, axis) => @phrase(subject, context).inverted(axis, item.place)
     :reverse(subject) => @phrase(subject, context).reversed(item.place)
+    :on(subject, instrument) => @phrase(subject, context).given_to(instrument, item.place)
     :layer(parts) => {
       var together = Motif.rest(0)
       for at, part in parts {

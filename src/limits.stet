@@ -101,7 +101,7 @@ fn Survey.item(self, item: Item, context: ProofOnly<Context>) -> Outline {
     :named(definition) => @defined[definition].reused()
     :transpose(subject, by) => @phrase(subject, context).transposed(by).through_call()
     :invert(subject, axis) => @phrase(subject, context).inverted(axis).through_call()
-    :reverse(subject) => @phrase(subject, context).through_call()
+    :reverse(subject) | :on(subject, _) => @phrase(subject, context).through_call()
     :layer(parts) => {
       var together = Outline.rest(0)
       for at, part in parts {

@@ -39,7 +39,8 @@ test "inversion swaps a motif's ends, and rests have none" {
 }
 
 test "going past a limit is reported before any later mistake, even in an unfinished call" {
-  opening = each("play ", "x = ", "play reverse(", "x = layer(C4, transpose(", "play r invert(")
+  opening =
+    each("play ", "x = ", "play reverse(", "x = layer(C4, transpose(", "play r invert(", "play on(")
   (excess, message) =
     each(("r:9223372036854775807\nr", too_long), ("\ntranspose(B2147483647, up m2)", too_far))
   later = each(
@@ -105,6 +106,7 @@ test "a note counts once in each definition that is played, and once for each ca
     ("play m23", 1),
     ("x = m23 play x", 2),
     ("play reverse(m23)", 2),
+    ("instrument flute C4 to C7 play on(m23, flute)", 2),
     ("play transpose(invert(m23, around C4), up P5)", 3),
     ("play layer(m22, r, m22)", 2),
     ("x = reverse(m23) play x", 3),

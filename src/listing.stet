@@ -1,7 +1,8 @@
 // The timed list of notes that the program prints.
 import ./beats { Grid }
-import ./motif { Motif, Note }
-import ./pitch { name_of }
+import ./instrument { Instrument }
+import ./motif { Motif, Note, Ticks }
+import ./pitch { Pitch, name_of }
 
 spec fn sounds_before(a: Note, b: Note) -> Bool {
   a.start < b.start or (a.start == b.start and a.pitch().key() < b.pitch().key())
@@ -21,19 +22,37 @@ pub fn in_playing_order(piece: Motif) -> List<Note> {
   piece.notes.sorted_by(note => (note.start, note.pitch().key()))
 }
 
-pub const header = "start\tlength\tnote\tkey\n"
+// The fifth column is only there if the script declares an instrument.
+pub fn header(instruments: [Instrument]) -> Str {
+  if instruments.is_empty() { return "start\tlength\tnote\tkey\n" }
+  "start\tlength\tnote\tkey\tinstrument\n"
+}
 
-pub fn row(note: Note, grid: Grid) -> Text {
+pub fn row(note: Note, grid: Grid, instruments: [Instrument]) -> Text {
+  spec first_four = four_columns(note.start, note.length, note.pitch(), grid)
+  claim if instruments.is_empty() {
+    result == first_four + "\n"
+  } else if note.instrument() is some(index) {
+    instruments.get(index) is some(its) and result == first_four + "\t" + its.name + "\n"
+  } else {
+    result == first_four + "\t-\n"
+  }
+
+  columns = four_columns(note.start, note.length, note.pitch(), grid)
+  if instruments.is_empty() { return columns + "\n" }
+  index = note.instrument() else return columns + "\t-\n"
+  columns + "\t" + instruments[index].name + "\n"
+}
+
+fn four_columns(start: Ticks, length: Ticks, pitch: Pitch, grid: Grid) -> Text {
   claim result
-    == grid.text(note.start)
+    == grid.text(start)
       + "\t"
-      + grid.text(note.length)
+      + grid.text(length)
       + "\t"
-      + name_of(note.pitch())
+      + name_of(pitch)
       + "\t"
-      + signed_decimal(note.pitch().key())
-      + "\n"
+      + signed_decimal(pitch.key())
 
-  pitch = note.pitch()
-  "{grid.text(note.start)}\t{grid.text(note.length)}\t{pitch.text()}\t{pitch.key()}\n"
+  "{grid.text(start)}\t{grid.text(length)}\t{pitch.text()}\t{pitch.key()}"
 }

@@ -7,7 +7,7 @@ import io
 import printf
 import ./beats { Grid }
 import ./evaluate
-import ./instrument { Range }
+import ./instrument { Instrument, Range }
 import ./limits
 import ./listing
 import ./motif { Note }
@@ -31,14 +31,16 @@ const exit_lost_output = 3
 // Standard output only ever gets the list, or the help for the command line.
 claim never uses Stdout except [print_notes, cli.read, cli.report]
 
-fn print_notes(notes: [Note], grid: Grid) {
+fn print_notes(notes: [Note], grid: Grid, instruments: [Instrument]) {
   claim if succeeds {
-    io.printed() == listing.header + notes.flat_map(note => listing.row(note, grid).bytes)
+    io.printed()
+      == listing.header(instruments)
+        + notes.flat_map(note => listing.row(note, grid, instruments).bytes)
   }
 
   io.with_stdout(add => {
-    add(listing.header)
-    for note in notes { add(listing.row(note, grid)) }
+    add(listing.header(instruments))
+    for note in notes { add(listing.row(note, grid, instruments)) }
   })
 }
 
@@ -78,10 +80,11 @@ fn check_range(notes: [Note], range: Range, script: Script, file_name: Str) -> u
 
 fn run(file_name: Str, text: Str, other_range: Range?) -> u8 {
   // What's listed is the whole piece of a script that was read to its end and is within the limits.
-  claim before print_notes(notes, grid) {
+  claim before print_notes(notes, grid, instruments) {
     last syntax.parse(parsed) returned script
       and parsed == text
       and grid == script.grid
+      and identical(instruments, script.instruments)
       and last evaluate.piece(evaluated) returned piece
       and identical(evaluated, script)
       and last listing.in_playing_order(unsorted) returned sorted
@@ -126,7 +129,7 @@ fn run(file_name: Str, text: Str, other_range: Range?) -> u8 {
 
   piece = evaluate.piece(script) catch mistake { return report_mistake(file_name, mistake) }
   notes = listing.in_playing_order(piece)
-  print_notes(notes, script.grid) catch e {
+  print_notes(notes, script.grid, script.instruments) catch e {
     return io.report(exit_lost_output, "motif: the list is incomplete: {e}")
   }
 

@@ -318,3 +318,49 @@ test "the README's example has one note that is too low" with scenarios {
     expect run_command("--range G3..A7 canon").exit_code == 0
   })
 }
+
+// Returns the output of a script that declares an instrument.
+fn scored(rows: [Str]) -> Text { listed(rows).replace("key\n", "key\tinstrument\n") }
+
+const flute = "instrument flute C4 to C7\n"
+const viola = "instrument viola C3 to E6\n"
+const cello = "instrument cello C2 to A5\n"
+
+test "the list says who plays each note, in the same order as ever" with scenarios {
+  script = """
+    {flute}{cello}theme = D5 E5:1/2 F#5:1/2
+    play layer(on(theme, flute), on(r transpose(theme, down P15), cello), D5)
+    """
+  stdout = scored([
+    "0 1 D5 74 flute",
+    "0 1 D5 74 -",
+    "1 1 D3 50 cello",
+    "1 1/2 E5 76 flute",
+    "3/2 1/2 F#5 78 flute",
+    "2 1/2 E3 52 cello",
+    "5/2 1/2 F#3 54 cello",
+  ])
+  with_tool(() => {
+    expect run_script(script) == CommandResult { stdout }
+    expect run_script("play C4 {flute}") == CommandResult { stdout: scored(["0 1 C4 60 -"]) }
+  })
+}
+
+test "the outermost `on` wins, and other uses of the motif keep their instrument" with scenarios {
+  line = "{flute}{viola}flute = on(G3 B4:1/2, flute)\n"
+  with_tool(() => {
+    expect run_script("{line}play reverse(on(layer(flute, E4:2), viola))") == CommandResult {
+      stdout: scored(["0 2 E4 64 viola", "1/2 1/2 B4 71 viola", "1 1 G3 55 viola"]),
+    }
+
+    expect run_script("{flute}{viola}a = C4 b = on(a, flute) play on(b, viola) b a").stdout
+      == scored(["0 1 C4 60 viola", "1 1 C4 60 flute", "2 1 C4 60 -"])
+  })
+}
+
+test "an unknown instrument is a mistake at its name" with scenarios {
+  with_tool(() => {
+    expect run_script("{flute}play on(C4, oboe)")
+      == refuses("s.motif:2:13: no instrument named `oboe` is declared before this point")
+  })
+}

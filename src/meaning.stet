@@ -11,7 +11,7 @@ import ./trail { Step, Trail }
 // The note that was written, and each transformation since, in order.
 pub spec data Past { written: Pitch, place: Place, steps: List<Step> }
 
-pub spec data Sound { start: Int, length: Int, step: Int, key: Int, past: Past }
+pub spec data Sound { start: Int, length: Int, step: Int, key: Int, instrument: Size?, past: Past }
 
 // The sounds are in the order that they stand in the script, and so in the order of their parts.
 pub spec data Music { sounds: List<Sound>, length: Int }
@@ -20,7 +20,8 @@ pub spec fn silence(length: Int) -> Music { Music { sounds: [], length } }
 
 pub spec fn one_note(pitch: Pitch, length: Int, place: Place) -> Music {
   past = Past { written: pitch, place, steps: [] }
-  Music { sounds: [Sound { start: 0, length, step: pitch.step(), key: pitch.key(), past }], length }
+  sound = Sound { start: 0, length, step: pitch.step(), key: pitch.key(), instrument: none, past }
+  Music { sounds: [sound], length }
 }
 
 pub spec fn Music.then(self, next: Music) -> Music {
@@ -46,6 +47,7 @@ pub spec fn Sound.after(self, step: Step, whole: Int) -> Sound {
     :inverted(axis) => Sound { ..traced, step: 2 * axis.step() - @step, key: 2 * axis.key() - @key }
     :reversed => Sound { ..traced, start: whole - @start - @length }
     :layered(_) => traced
+    :given(instrument) => Sound { ..traced, instrument }
   }
 }
 
@@ -74,6 +76,7 @@ pub spec fn Context.item(self, item: Item) -> Music {
     :invert(subject, axis) => @phrase(subject).after(Step { change: :inverted(axis), place })
     :reverse(subject) => @phrase(subject).after(Step { change: :reversed, place })
     :layer(parts) => @parts(parts, parts.size, place)
+    :on(subject, instrument) => @phrase(subject).after(Step { change: :given(instrument), place })
   }
 }
 
@@ -131,7 +134,8 @@ pub spec fn Context.excess_in_items(self, phrase: Phrase, count: Int) -> Place? 
 pub spec fn Context.excess_in_item(self, item: Item) -> Place? {
   inside: Place? = match item.form {
     :note(_, _) | :rest(_) | :named(_) => none
-    :transpose(subject, _) | :invert(subject, _) | :reverse(subject) => @excess_in_phrase(subject)
+    :transpose(subject, _) | :invert(subject, _) | :reverse(subject) | :on(subject, _) =>
+      @excess_in_phrase(subject)
     :layer(parts) => @excess_in_parts(parts, parts.size)
   }
 
@@ -184,6 +188,7 @@ pub spec fn sound_of(note: Note) -> Sound {
     length: note.length,
     step: pitch.step(),
     key: pitch.key(),
+    instrument: note.trail.instrument,
     past: past_of(note.trail.value),
   }
 }

@@ -10,6 +10,8 @@ pub data Note { start: Ticks, length: Ticks, trail: Frozen<Trail> }
 
 pub fn Note.pitch(self) -> Pitch { @trail.pitch }
 
+pub fn Note.instrument(self) -> Size? { @trail.instrument }
+
 pub fn Note.end(self) -> Ticks { @start + @length }
 
 // A rest is only time in which no note sounds, so `length` may go on past the last note. The notes
@@ -149,9 +151,23 @@ pub fn Motif.layer(edit self, part: Motif, number: Int, place: Place) {
   @notes.append(part.notes.map(note => note.retimed(note.start, step)))
 }
 
+// Gives every note to the instrument, whichever one had it before.
+pub fn Motif.given_to(self, instrument: Size, place: Place) -> Motif {
+  claim all_carried(result.notes, @notes, Step { change: :given(instrument), place })
+  claim every note in result.notes { note.instrument() == instrument }
+
+  // It never changes which pitches sound, or when.
+  claim result.length == @length
+  claim result.notes.map(note => (note.start, note.length, note.pitch()))
+    == @notes.map(note => (note.start, note.length, note.pitch()))
+
+  step = Step { change: :given(instrument), place }
+  Motif { notes: @notes.map(note => note.retimed(note.start, step)), length: @length }
+}
+
 // Records a step that leaves the pitch alone.
 fn Note.retimed(self, start: Ticks, step: Step) -> Note {
-  proved require step.change is :reversed | :layered(_)
+  proved require step.change is :reversed | :layered(_) | :given(_)
   claim never panics
 
   later = trail.extend(@trail, step) else panic("the pitch is unchanged, so it can be held")

@@ -87,7 +87,7 @@ pub proof fn follows_beside(first: Outline, part: Outline, a: Music, b: Music) {
 }
 
 pub proof fn follows_retiming(outline: Outline, music: Music, step: Step) {
-  require outline.describes(music), step.change is :reversed | :layered(_)
+  require outline.describes(music), step.change is :reversed | :layered(_) | :given(_)
 
   about outline.describes(music), music.after(step)
 

@@ -45,7 +45,7 @@ fn Phrase.mark_names(self, edit is_named: [Bool]) {
     match item.form {
       :note(_, _) | :rest(_) => {}
       :named(definition) => is_named[definition] = true
-      :transpose(subject, _) | :invert(subject, _) | :reverse(subject) =>
+      :transpose(subject, _) | :invert(subject, _) | :reverse(subject) | :on(subject, _) =>
         subject.mark_names(edit is_named)
       :layer(parts) => for part in parts { part.mark_names(edit is_named) }
     }
@@ -67,8 +67,9 @@ pub type Form =
   | invert(Phrase, axis: Pitch)
   | reverse(Phrase)
   | layer(List<Phrase>)
+  | on(Phrase, instrument: Size)
 
-type Transformation = transpose | invert | reverse | layer
+type Transformation = transpose | invert | reverse | layer | on
 
 // A script that couldn't be read to its end. `so_far` has all the music that came before the
 // mistake, since going past a limit there is an earlier mistake. It isn't for playing.
@@ -222,7 +223,7 @@ fn Parser.form(edit self, token: Token) -> Form {
   if Transformation.from_name(token.text) is some(which) { return @call(which, token.place) }
   if not is_name(token.text) { fail token.unexpected(an_item) }
   if @tokens.peek().text == "(" {
-    fail token.unexpected("`transpose`, `invert`, `reverse` or `layer` before `(`")
+    fail token.unexpected("`transpose`, `invert`, `reverse`, `layer` or `on` before `(`")
   }
 
   :named(@look_up(token))
@@ -257,6 +258,10 @@ fn Parser.call(edit self, which: Transformation, place: Place) -> Form {
       while @tokens.accept(",") { parts.push(@phrase()) }
       :layer(parts)
     }
+    :on => {
+      instrument = @read_instrument() catch mistake { return @stop_in_call(mistake, subject) }
+      :on(subject, instrument)
+    }
   }
 
   @tokens.need(")") catch mistake { @stop(mistake) }
@@ -264,11 +269,20 @@ fn Parser.call(edit self, which: Transformation, place: Place) -> Form {
   form
 }
 
-// Returns a stand-in for a call that lacks its interval or axis. It's as long as the call would
-// have been, and moves no pitch.
+// Returns a stand-in for a call that lacks its interval, axis or instrument. It's as long as the
+// call would have been, and moves no pitch.
 fn Parser.stop_in_call(edit self, mistake: Mistake, take subject: Phrase) -> Form {
   @stop(mistake)
   :layer([subject])
+}
+
+// Reads a comma and a name, and returns the index of the instrument that has it.
+fn Parser.read_instrument(edit self) -> Size {
+  @tokens.need(",")
+  name = @tokens.read()
+  if not is_name(name.text) { fail name.unexpected("an instrument's name") }
+  @instrument_by_name.get(name.text)
+    else fail name.place.mistake("no instrument named `{name.text}` is declared before this point")
 }
 
 fn read_axis(edit tokens: Tokens) -> Pitch {

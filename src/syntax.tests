@@ -84,7 +84,7 @@ test "a transformation needs all of its parts" {
   expect mistake_in("a = reverse(C4\nplay a") == "2:1: expected `)`, but found `play`"
   expect mistake_in("play layer(C4,)") == "1:15: expected a note, a rest or a motif, but found `)`"
   expect mistake_in("play repeat(C4)")
-    == "1:6: expected `transpose`, `invert`, `reverse` or `layer` before `(`, but found `repeat`"
+    == "1:6: expected `transpose`, `invert`, `reverse`, `layer` or `on` before `(`, but found `repeat`"
   expect mistake_in("layer = C4")
     == "1:1: `layer` is a word of the language, so it can't name a motif"
 }
@@ -136,7 +136,7 @@ test "an instrument is named as a motif is, and only once" {
   expect mistake_in("{flute}\n{flute}") == "2:12: `flute` is already declared on line 1"
   expect mistake_in("instrument C4 to C7")
     == "1:12: expected a name such as `theme` or `bass_2`, but found `C4`"
-  word = each("instrument", "play", "range", "r", "layer")
+  word = each("instrument", "on", "play", "range", "r", "layer")
   expect mistake_in("instrument {word} C4 to C7")
     == "1:12: `{word}` is a word of the language, so it can't name an instrument"
   expect mistake_in("{word} = C4")
@@ -151,6 +151,23 @@ test "a declaration needs all of its parts, and a backward range is blamed on `i
   expect mistake_in("{flute}, sounds M2") == "1:35: expected `up` or `down`, but found `M2`"
   expect mistake_in("{flute} sounds down M2")
     == "1:27: expected `NAME =`, `play`, `range` or `instrument`, but found `sounds`"
+}
+
+test "`on` needs an instrument that has been declared" {
+  expect mistake_in("play on(C4, flute) {flute}")
+    == "1:13: no instrument named `flute` is declared before this point"
+  expect mistake_in("a = C4 play on(a, a)")
+    == "1:19: no instrument named `a` is declared before this point"
+  expect mistake_in("{flute}\nplay flute")
+    == "2:6: no motif named `flute` is defined before this point"
+  expect mistake_in("play on(C4)") == "1:11: expected `,`, but found `)`"
+  expect mistake_in("play on(C4,)") == "1:12: expected an instrument's name, but found `)`"
+}
+
+test "`on` counts toward the limit on nesting" {
+  expect mistake_in("{flute} play {"on(".repeat(1000)}C4{", flute)".repeat(1000)}") == "no mistake"
+  expect mistake_in("play {"reverse(".repeat(1000)}on(C4")
+    == "1:8006: this is nested more than 1000 deep; name an inner motif"
 }
 
 test "a definition is played if the `play` leads to it, through any calls" {

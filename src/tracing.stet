@@ -15,7 +15,7 @@ pub fn explain(note: Note, range: Range, script: Script, file_name: Str) -> Text
     "  {file_name}:{entry.place.text()}",
     "in {script.name_at(entry.place)}",
     entry.pitch.text(),
-    if entry.change is some(change) { describe_change(change) } else { "written" },
+    if entry.change is some(change) { describe_change(change, script) } else { "written" },
   ])
   "{headline}\n{unicode.format_table(rows, [])}"
 }
@@ -29,11 +29,12 @@ fn describe_range(range: Range) -> Text {
   "the range {range.lowest.text()} to {range.highest.text()}"
 }
 
-fn describe_change(change: Change) -> Text {
+fn describe_change(change: Change, script: Script) -> Text {
   match change {
     :transposed(by) => "transposed {by.text()}"
     :inverted(axis) => "inverted around {axis.text()}"
     :reversed => "reversed"
     :layered(part) => "layered as part {part}"
+    :given(instrument) => "given to {script.instruments[instrument].name}"
   }
 }

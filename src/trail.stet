@@ -3,15 +3,30 @@ import ./interval { Interval }
 import ./pitch { Pitch }
 import ./place { Place }
 
-pub type Change = transposed(Interval) | inverted(Pitch) | reversed | layered(part: Int)
+// An instrument goes by its index among those that the script declares.
+pub type Change =
+  | transposed(Interval)
+  | inverted(Pitch)
+  | reversed
+  | layered(part: Int)
+  | given(instrument: Size)
 
 // A transformation, and where the script asks for it.
 pub data Step { change: Change, place: Place }
 
-// A note's pitch is kept only here, so nothing can change it without leaving a step. The earlier
-// trail is shared, since a motif that is used many times has the same past each time.
-pub type Trail { pub readonly pitch: Pitch, pub readonly origin: Origin }
+// A note's pitch and instrument are kept only here, so nothing can change them without leaving a
+// step. The earlier trail is shared, since a motif that is used many times has the same past each
+// time.
+pub type Trail {
+  pub readonly pitch: Pitch,
+  pub readonly instrument: Size?,
+  pub readonly origin: Origin,
+}
   claim if @origin is :carried(step, earlier) { explains(step.change, earlier.pitch, @pitch) }
+  claim @instrument == match @origin {
+    :written(_) => none
+    :carried(step, earlier) => instrument_after(step.change, earlier.instrument)
+  }
 
 pub type Origin = written(Place) | carried(Step, Frozen<Trail>)
 
@@ -20,8 +35,13 @@ pub spec fn explains(change: Change, from: Pitch, to: Pitch) -> Bool {
   match change {
     :transposed(by) => interval.spans(by, from, to)
     :inverted(axis) => interval.mirrors(axis, from, to)
-    :reversed | :layered(_) => to == from
+    :reversed | :layered(_) | :given(_) => to == from
   }
+}
+
+// Only `on` changes a note's instrument, and the last to be applied is the outermost.
+spec fn instrument_after(change: Change, earlier: Size?) -> Size? {
+  if change is :given(instrument) { instrument } else { earlier }
 }
 
 // Says that `later` is all of `earlier`, and then just this step.
@@ -30,12 +50,13 @@ pub spec fn follows(later: Trail, earlier: Trail, step: Step) -> Bool {
     and last == step
     and identical(rest.value, earlier)
     and explains(step.change, earlier.pitch, later.pitch)
+    and later.instrument == instrument_after(step.change, earlier.instrument)
 }
 
 pub fn start(pitch: Pitch, place: Place) -> Frozen<Trail> {
   claim result.pitch == pitch and result.origin is :written(at) and at == place
 
-  Frozen.of(Trail { pitch, origin: :written(place) })
+  Frozen.of(Trail { pitch, instrument: none, origin: :written(place) })
 }
 
 // Returns none if no Pitch can hold the step's result.
@@ -48,10 +69,11 @@ pub fn extend(earlier: Frozen<Trail>, step: Step) -> Frozen<Trail>? {
   pitch = match step.change {
     :transposed(by) => try interval.transpose(earlier.pitch, by)
     :inverted(axis) => try interval.invert(earlier.pitch, axis)
-    :reversed | :layered(_) => earlier.pitch
+    :reversed | :layered(_) | :given(_) => earlier.pitch
   }
 
-  Frozen.of(Trail { pitch, origin: :carried(step, earlier) })
+  instrument = if step.change is :given(to) { some(to) } else { earlier.instrument }
+  Frozen.of(Trail { pitch, instrument, origin: :carried(step, earlier) })
 }
 
 // One line of a note's history: the pitch that it had after something happened at `place`. The
