@@ -7,7 +7,7 @@ import io
 import printf
 import ./beats { Grid }
 import ./evaluate
-import ./instrument { Instrument, Range }
+import ./instrument { Instrument, Range, Ranges }
 import ./limits
 import ./listing
 import ./motif { Note }
@@ -19,7 +19,8 @@ import ./tracing
 // Runs a motif script, or standard input if none is named, and prints a timed list of its notes.
 data Options {
   script: cli.File?,
-  range: Range?,  // check against this range, such as C4..C6, in place of the script's
+  // check notes on no instrument against this, such as C4..C6, in place of the script's range
+  range: Range?,
 }
 
 Options is cli.Cli { script as "SCRIPT", range as "--range LOW..HIGH" }
@@ -51,10 +52,8 @@ fn report_mistake(file_name: Str, mistake: Mistake) -> u8 {
   exit_bad_input
 }
 
-fn check_range(notes: [Note], range: Range, script: Script, file_name: Str) -> u8 {
-  spec outside = notes.filter(
-    note => note.pitch().key() < range.lowest.key() or note.pitch().key() > range.highest.key()
-  )
+fn check_range(notes: [Note], ranges: Ranges, script: Script, file_name: Str) -> u8 {
+  spec outside = notes.filter(note => ranges.rule_out(note))
   claim result == if outside.is_empty() { 0 } else { 1 }
   claim tracing.explain.calls.size == outside.size
 
@@ -62,19 +61,20 @@ fn check_range(notes: [Note], range: Range, script: Script, file_name: Str) -> u
   claim before tracing.explain(note, against, _, _) {
     tracing.explain.calls.size < outside.size
       and identical(note, outside[tracing.explain.calls.size])
-      and against == range
+      and ranges.applies(against, note)
   }
 
   claim after tracing.explain(_, _, _, _) returned text { io.print_error(text) called }
 
-  unplayable = range.unplayable(notes)
+  unplayable = ranges.unplayable(notes)
   if unplayable.is_empty() { return 0 }
 
   for note in unplayable {
+    range = ranges.for_note(note) else panic("a note that is unplayable has a range")
     io.print_error(tracing.explain(note, range, script, file_name))
   }
 
-  io.print_error(tracing.summary(unplayable.size, notes.size, range))
+  io.print_error(tracing.summary(unplayable, notes, ranges))
   exit_unplayable
 }
 
@@ -105,22 +105,19 @@ fn run(file_name: Str, text: Str, other_range: Range?) -> u8 {
   // A list that couldn't be written is never taken for a success.
   claim (result == 3) == print_notes failed _
 
-  // The notes that were listed are checked, against --range if there is one, or else the script's.
-  claim before check_range(notes, range, traced, _) {
+  // The notes that were listed are checked. Those on no instrument go by --range if there is one,
+  // or else by the script's range.
+  claim before check_range(notes, ranges, traced, _) {
     last syntax.parse(_) returned script
       and identical(traced, script)
-      and range == (other_range else script.range)
+      and identical(ranges.instruments, script.instruments)
+      and ranges.general == (other_range else script.range)
       and last listing.in_playing_order(_) returned sorted
       and identical(notes, sorted)
   }
 
-  // The check is skipped only if there is no range, and its answer is the exit code.
-  claim print_notes never returned _
-    or check_range called
-    or (result == 0
-      and other_range is none
-      and any syntax.parse(_) returned script { script.range is none })
-
+  // The check is never skipped, and its answer is the exit code.
+  claim print_notes never returned _ or check_range called
   claim every check_range(_, _, _, _) returned code { result == code }
 
   script = syntax.parse(text) catch stopped {
@@ -133,8 +130,8 @@ fn run(file_name: Str, text: Str, other_range: Range?) -> u8 {
     return io.report(exit_lost_output, "motif: the list is incomplete: {e}")
   }
 
-  range = other_range else script.range else return 0
-  check_range(notes, range, script, file_name)
+  ranges = Ranges { instruments: script.instruments, general: other_range else script.range }
+  check_range(notes, ranges, script, file_name)
 }
 
 fn main() -> u8 {

@@ -1,6 +1,6 @@
-// Explains how a note came to be outside the instrument's range.
+// Explains how a note came to be outside the range that applies to it.
 import unicode
-import ./instrument { Range }
+import ./instrument { Range, Ranges }
 import ./motif { Note }
 import ./syntax { Script }
 import ./trail { Change }
@@ -10,7 +10,13 @@ pub fn explain(note: Note, range: Range, script: Script, file_name: Str) -> Text
   overshoot = range.overshoot(note.pitch())
   distance = overshoot.abs().with_noun("semitone")
   side = if overshoot > 0 { "above" } else { "below" }
-  headline = "{note.pitch().text()} at beat {script.grid.text(note.start)} is {distance} {side} {describe_range(range)}"
+  instrument: Str? = if note.instrument() is some(index) {
+    script.instruments[index].name
+  } else {
+    none
+  }
+
+  headline = "{note.pitch().text()} at beat {script.grid.text(note.start)} is {distance} {side} {describe_range(range, instrument)}"
   rows: List<List<Text>> = trail.history(note.trail).map(entry => [
     "  {file_name}:{entry.place.text()}",
     "in {script.name_at(entry.place)}",
@@ -20,13 +26,31 @@ pub fn explain(note: Note, range: Range, script: Script, file_name: Str) -> Text
   "{headline}\n{unicode.format_table(rows, [])}"
 }
 
-pub fn summary(unplayable: Int, played: Int, range: Range) -> Text {
-  verb = if unplayable == 1 { "is" } else { "are" }
-  "{unplayable.with_commas()} of {played.with_noun("note")} {verb} outside {describe_range(range)}"
+// Returns a line for each instrument that has unplayable notes, and then one for those on none.
+pub fn summary(unplayable: [Note], played: [Note], ranges: Ranges) -> Text {
+  (outside, all) = (ranges.shares(unplayable), ranges.shares(played))
+  var lines = List<Text>()
+  for at, instrument in ranges.instruments {
+    if outside.by_instrument[at] == 0 { continue }
+    range = describe_range(instrument.range, instrument.name)
+    lines.push(summary_line(outside.by_instrument[at], all.by_instrument[at], range))
+  }
+
+  if outside.on_none > 0 and ranges.general is some(range) {
+    lines.push(summary_line(outside.on_none, all.on_none, describe_range(range, none)))
+  }
+
+  lines.join("\n")
 }
 
-fn describe_range(range: Range) -> Text {
-  "the range {range.lowest.text()} to {range.highest.text()}"
+fn summary_line(unplayable: Int, played: Int, range: Str) -> Text {
+  verb = if unplayable == 1 { "is" } else { "are" }
+  "{unplayable.with_commas()} of {played.with_noun("note")} {verb} outside {range}"
+}
+
+fn describe_range(range: Range, instrument: Str?) -> Text {
+  ends = "{range.lowest.text()} to {range.highest.text()}"
+  if instrument is some(name) { "the {name} range {ends}" } else { "the range {ends}" }
 }
 
 fn describe_change(change: Change, script: Script) -> Text {
