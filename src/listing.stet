@@ -3,6 +3,7 @@ import ./beats { Grid }
 import ./instrument { Instrument }
 import ./motif { Motif, Note, Ticks }
 import ./pitch { Pitch, name_of }
+import ./player { Reading }
 
 spec fn sounds_before(a: Note, b: Note) -> Bool {
   a.start < b.start or (a.start == b.start and a.pitch().key() < b.pitch().key())
@@ -22,9 +23,11 @@ pub fn in_playing_order(piece: Motif) -> List<Note> {
   piece.notes.sorted_by(note => (note.start, note.pitch().key()))
 }
 
+pub const short_header = "start\tlength\tnote\tkey\n"
+
 // The fifth column is only there if the script declares an instrument.
 pub fn header(instruments: [Instrument]) -> Str {
-  if instruments.is_empty() { return "start\tlength\tnote\tkey\n" }
+  if instruments.is_empty() { return short_header }
   "start\tlength\tnote\tkey\tinstrument\n"
 }
 
@@ -42,6 +45,12 @@ pub fn row(note: Note, grid: Grid, instruments: [Instrument]) -> Text {
   if instruments.is_empty() { return columns + "\n" }
   index = note.instrument() else return columns + "\t-\n"
   columns + "\t" + instruments[index].name + "\n"
+}
+
+pub fn part_row(reading: Reading, grid: Grid) -> Text {
+  claim result == four_columns(reading.start, reading.length, reading.pitch, grid) + "\n"
+
+  four_columns(reading.start, reading.length, reading.pitch, grid) + "\n"
 }
 
 fn four_columns(start: Ticks, length: Ticks, pitch: Pitch, grid: Grid) -> Text {

@@ -1,4 +1,4 @@
-// motif [--range LOW..HIGH] [SCRIPT]
+// motif [--range LOW..HIGH] [--part NAME] [SCRIPT]
 //
 // Runs a script, and prints the notes that it plays. It traces those that are out of range on
 // standard error.
@@ -12,6 +12,7 @@ import ./limits
 import ./listing
 import ./motif { Note }
 import ./place { Mistake }
+import ./player { Reading }
 import ./syntax { Script }
 import ./tokens
 import ./tracing
@@ -21,16 +22,19 @@ data Options {
   script: cli.File?,
   // check notes on no instrument against this, such as C4..C6, in place of the script's range
   range: Range?,
+  part: Text?,  // list only this instrument's notes, as its player reads them
 }
 
-Options is cli.Cli { script as "SCRIPT", range as "--range LOW..HIGH" }
+Options is cli.Cli {
+  script as "SCRIPT", range as "--range LOW..HIGH", part as "--part NAME"
+}
 
 const exit_unplayable = 1
 const exit_bad_input = 2
 const exit_lost_output = 3
 
 // Standard output only ever gets the list, or the help for the command line.
-claim never uses Stdout except [print_notes, cli.read, cli.report]
+claim never uses Stdout except [print_notes, print_part, cli.read, cli.report]
 
 fn print_notes(notes: [Note], grid: Grid, instruments: [Instrument]) {
   claim if succeeds {
@@ -43,6 +47,30 @@ fn print_notes(notes: [Note], grid: Grid, instruments: [Instrument]) {
     add(listing.header(instruments))
     for note in notes { add(listing.row(note, grid, instruments)) }
   })
+}
+
+fn print_part(readings: [Reading], grid: Grid) {
+  claim if succeeds {
+    io.printed()
+      == listing.short_header + readings.flat_map(each => listing.part_row(each, grid).bytes)
+  }
+
+  io.with_stdout(add => {
+    add(listing.short_header)
+    for reading in readings { add(listing.part_row(reading, grid)) }
+  })
+}
+
+fn report_lost_output(error: io.Error) -> u8 {
+  io.report(exit_lost_output, "motif: the list is incomplete: {error}")
+}
+
+fn report_unknown_part(name: Str, instruments: [Instrument]) -> u8 {
+  names = instruments.map(each => "`{each.name}`")
+  declared = if names.is_empty() { "none" } else { names.join(", ") }
+  report = "motif: no instrument is named `{name}`; the script declares {declared}"
+  io.print_error(printf.replace_control_chars(report))
+  exit_bad_input
 }
 
 fn report_mistake(file_name: Str, mistake: Mistake) -> u8 {
@@ -78,10 +106,48 @@ fn check_range(notes: [Note], ranges: Ranges, script: Script, file_name: Str) ->
   exit_unplayable
 }
 
-fn run(file_name: Str, text: Str, other_range: Range?) -> u8 {
+// Lists and checks one instrument's share of `listed`, which is the full list.
+fn run_part(name: Str, listed: [Note], script: Script, file_name: Str) -> u8 {
+  claim report_unknown_part called == script.instruments.all(each => each.name != name)
+  claim before player.extract(from, instrument, of) {
+    identical(from, listed)
+      and identical(of, script)
+      and script.instruments.get(instrument) is some(its)
+      and its.name == name
+  }
+
+  claim before print_part(readings, grid) {
+    last player.extract(_, _, _) returned part and readings == part.readings and grid == script.grid
+  }
+
+  // Only the part's notes are checked, and at sounding pitch.
+  claim before check_range(notes, ranges, traced, _) {
+    last player.extract(_, _, _) returned part
+      and identical(notes, part.notes)
+      and identical(ranges.instruments, script.instruments)
+      and identical(traced, script)
+  }
+
+  instrument = script.instruments.find_where(each => each.name == name)
+    else return report_unknown_part(name, script.instruments)
+  part = player.extract(listed, instrument, script) catch mistake {
+    return report_mistake(file_name, mistake)
+  }
+
+  print_part(part.readings, script.grid) catch e { return report_lost_output(e) }
+  check_range(
+    part.notes,
+    Ranges { instruments: script.instruments, general: none },
+    script,
+    file_name,
+  )
+}
+
+fn run(file_name: Str, text: Str, other_range: Range?, part_name: Str?) -> u8 {
   // What's listed is the whole piece of a script that was read to its end and is within the limits.
   claim before print_notes(notes, grid, instruments) {
-    last syntax.parse(parsed) returned script
+    part_name is none
+      and last syntax.parse(parsed) returned script
       and parsed == text
       and grid == script.grid
       and identical(instruments, script.instruments)
@@ -92,32 +158,48 @@ fn run(file_name: Str, text: Str, other_range: Range?) -> u8 {
       and identical(notes, sorted)
   }
 
-  claim print_notes.calls.size <= 1
-
-  // A script that was read is refused only by the limits, and a refused script gets no list.
-  claim before report_mistake(_, reported) {
-    syntax.parse failed _ or any evaluate.piece(_) failed found { found == reported }
-  }
-
-  claim (result == 2) == report_mistake called
-  claim (result == 2) == not print_notes called
-
-  // A list that couldn't be written is never taken for a success.
-  claim (result == 3) == print_notes failed _
-
-  // The notes that were listed are checked. Those on no instrument go by --range if there is one,
-  // or else by the script's range.
-  claim before check_range(notes, ranges, traced, _) {
-    last syntax.parse(_) returned script
-      and identical(traced, script)
-      and identical(ranges.instruments, script.instruments)
-      and ranges.general == (other_range else script.range)
-      and last listing.in_playing_order(_) returned sorted
+  // A part is taken from that same list, and is printed in its place.
+  claim before run_part(name, notes, of, _) {
+    part_name == name
+      and last syntax.parse(parsed) returned script
+      and parsed == text
+      and identical(of, script)
+      and last evaluate.piece(evaluated) returned piece
+      and identical(evaluated, script)
+      and last listing.in_playing_order(unsorted) returned sorted
+      and identical(unsorted, piece)
       and identical(notes, sorted)
   }
 
+  claim print_notes.calls.size + print_part.calls.size <= 1
+
+  // A script that was read is refused only by the limits, and a refused script gets no list.
+  claim before report_mistake(_, reported) {
+    syntax.parse failed _
+      or any evaluate.piece(_) failed found { found == reported }
+      or any player.extract(_, _, _) failed found { found == reported }
+  }
+
+  claim (result == 2) == (report_mistake called or report_unknown_part called)
+  claim (result == 2) == not (print_notes called or print_part called)
+
+  // A list that couldn't be written is never taken for a success.
+  claim (result == 3) == (print_notes failed _ or print_part failed _)
+
+  // The notes that were listed are checked. Those on no instrument go by --range if there is one,
+  // or else by the script's range. `run_part` claims what is checked for a part.
+  claim before check_range(notes, ranges, traced, _) {
+    part_name is not none
+      or (last syntax.parse(_) returned script
+        and identical(traced, script)
+        and identical(ranges.instruments, script.instruments)
+        and ranges.general == (other_range else script.range)
+        and last listing.in_playing_order(_) returned sorted
+        and identical(notes, sorted))
+  }
+
   // The check is never skipped, and its answer is the exit code.
-  claim print_notes never returned _ or check_range called
+  claim (print_notes never returned _ and print_part never returned _) or check_range called
   claim every check_range(_, _, _, _) returned code { result == code }
 
   script = syntax.parse(text) catch stopped {
@@ -126,27 +208,32 @@ fn run(file_name: Str, text: Str, other_range: Range?) -> u8 {
 
   piece = evaluate.piece(script) catch mistake { return report_mistake(file_name, mistake) }
   notes = listing.in_playing_order(piece)
-  print_notes(notes, script.grid, script.instruments) catch e {
-    return io.report(exit_lost_output, "motif: the list is incomplete: {e}")
-  }
+  if part_name is some(name) { return run_part(name, notes, script, file_name) }
 
+  print_notes(notes, script.grid, script.instruments) catch e { return report_lost_output(e) }
   ranges = Ranges { instruments: script.instruments, general: other_range else script.range }
   check_range(notes, ranges, script, file_name)
 }
 
 fn main() -> u8 {
-  // Once a script's bytes are in, it gets either a list or a mistake with its place.
-  claim io.Reader.read_all never returned _ or print_notes called or report_mistake called
+  // Once a script's bytes are in, it gets a list or a mistake with its place, unless --part names
+  // none of its instruments.
+  claim io.Reader.read_all never returned _
+    or print_notes called
+    or print_part called
+    or report_mistake called
+    or report_unknown_part called
 
-  // What's run is all that was read, with the command's --range, and the exit code is passed on.
-  claim before run(_, text, range) {
+  // What's run is all that was read, with the command's options, and the exit code is passed on.
+  claim before run(_, text, range, part_name) {
     last io.Reader.read_all(_) returned bytes
       and text.bytes == bytes
       and last cli.read<Options>(_) returned options
       and range == options.range
+      and part_name == options.part
   }
 
-  claim every run(_, _, _) returned code { result == code }
+  claim every run(_, _, _, _) returned code { result == code }
 
   options = cli.read<Options>("motif") catch e { return cli.report(e) }
   file_name = if options.script is some(file) { "{file.text()}" } else { "<stdin>" }
@@ -155,5 +242,5 @@ fn main() -> u8 {
   }
 
   text = tokens.decode(bytes) catch mistake { return report_mistake(file_name, mistake) }
-  run(file_name, text, options.range)
+  run(file_name, text, options.range, options.part)
 }

@@ -430,3 +430,60 @@ test "traces go in the list's order, and the summary in the order of declaration
     """
   with_tool(() => expect run_script(script).stderr == stderr)
 }
+
+const clarinet = "instrument clarinet D3 to Bb6, sounds down M2\n"
+
+test "a part has what its player reads, at its time in the whole piece" with scenarios {
+  script =
+    "{clarinet}{flute}{cello}play layer(on(A3:4, flute), on(r:1/2 E4 B4:1/2 D#4 Ab4, clarinet))"
+  with_tool(() => {
+    expect run_script(script, "--part clarinet")
+      == plays(["1/2 1 F#4 66", "3/2 1/2 C#5 73", "2 1 E#4 65", "3 1 Bb4 70"])
+    expect run_script(script, "--part flute").stdout == listed(["0 4 A3 57"])
+    expect run_script(script, "--part cello") == plays([])
+  })
+}
+
+test "only a part's own notes are checked, and at sounding pitch" with scenarios {
+  script = "instrument horn B1 to F5, sounds down 4 letters 7 semitones\nplay C4 on(F5 G5 B1, horn)"
+  stdout = listed(["1 1 C6 84", "2 1 D6 86", "3 1 F#2 42"])
+  stderr = """
+    G5 at beat 2 is 2 semitones above the horn range B1 to F5
+      s.motif:2:15  in play  G5  written
+      s.motif:2:9   in play  G5  given to horn
+
+    1 of 3 notes is outside the horn range B1 to F5
+
+    """
+  options = each("--part horn", "--part horn --range C0..C1")
+  with_tool(
+    () => expect run_script(script, options) == CommandResult { exit_code: 1, stdout, stderr }
+  )
+}
+
+test "a part that isn't declared is refused, unless the script has a mistake" with scenarios {
+  with_tool(() => {
+    expect run_script("{flute}{cello}oboe = C4 play on(oboe, flute)", "--part oboe")
+      == refuses("motif: no instrument is named `oboe`; the script declares `flute`, `cello`")
+    expect run_script("play C4", "--part 'a\u{1b}[8m\nb'")
+      == refuses("motif: no instrument is named `a\u{fffd}[8m\u{fffd}b`; the script declares none")
+    expect run_script("play x", "--part oboe")
+      == refuses("s.motif:1:6: no motif named `x` is defined before this point")
+    expect run_script("play C4\nx = r:9223372036854775807 r", "--part oboe")
+      == refuses("s.motif:2:27: this makes the music too long to time exactly")
+  })
+}
+
+test "a pitch that is too far to read is blamed on the `play`, in that part alone" with scenarios {
+  far = each("B2147483647", "E[2147483647#]4")
+  script = "{clarinet}{flute}a = on(C4 {far}, clarinet)\nplay a on(C4, flute)"
+  with_tool(() => {
+    expect run_script(script, "--part clarinet") == refuses(
+      "s.motif:4:1: the clarinet part would have a note with too many octaves, sharps or flats to count"
+    )
+    expect run_script(script, "--part flute") == plays(["2 1 C4 60"])
+    expect run_script(script).exit_code == 1
+    expect run_script("{script} x = y", "--part clarinet")
+      == refuses("s.motif:4:26: no motif named `y` is defined before this point")
+  })
+}

@@ -33,4 +33,7 @@ expect_text out usage
 if [ -w /dev/full ]; then
   expect_exit 3 sh -c '"$PROGRAM" in > /dev/full'
   expect_text err 'the list is incomplete'
+  echo 'instrument flute C4 to C7' >> in
+  expect_exit 3 sh -c '"$PROGRAM" --part flute in > /dev/full'
+  expect_text err 'the list is incomplete'
 fi
