@@ -233,10 +233,12 @@ test "a reader that goes away ends the tool with 141" with scenarios {
 }
 
 fn expect_as_predicted(predicted: Prediction) {
-  outcome = run_script(predicted.script)
-  expect outcome.stdout == predicted.stdout
-  expect outcome.stderr == predicted.stderr
-  expect outcome.exit_code == predicted.exit_code
+  for expected in predicted.runs {
+    outcome = run_script(predicted.script, expected.options)
+    expect outcome.stdout == expected.stdout
+    expect outcome.stderr == expected.stderr
+    expect outcome.exit_code == expected.exit_code
+  }
 }
 
 test "the list and the traces match the model's" (seed: u32, definitions: Definitions)
@@ -485,5 +487,17 @@ test "a pitch that is too far to read is blamed on the `play`, in that part alon
     expect run_script(script).exit_code == 1
     expect run_script("{script} x = y", "--part clarinet")
       == refuses("s.motif:4:26: no motif named `y` is defined before this point")
+  })
+}
+
+test "a script that is cut short anywhere in its scoring is refused at one place" with scenarios {
+  script = "{clarinet}instrument horn B1 to F5, sounds up 0 letters 1 semitone play on(on(C4, horn) D4, clarinet)"
+  with_tool(() => {
+    expect run_script(script, "--part clarinet") == plays(["0 1 D4 62", "1 1 E4 64"])
+    for end in 0..script.size {
+      outcome = run_script(script[..end], "--part clarinet")
+      expect outcome.exit_code == 2 and outcome.stdout == "" and outcome.stderr.lines().size == 1
+      expect outcome.stderr.starts_with("s.motif:")
+    }
   })
 }

@@ -52,7 +52,11 @@ data Source { place: Text, owner: Text }
 // One line of a trace.
 data Event { source: Source, note: Text, words: Text }
 
-data Sound { from: Int, to: Int, tone: Tone, past: List<Event> }
+// `player` is an instrument's name, or "-" for none.
+data Sound { from: Int, to: Int, tone: Tone, past: List<Event>, player: Text = "-" }
+
+// An instrument, or under the name "-", the script's `range`.
+data Player { name: Text, lowest: Tone, highest: Tone, sounds: Tone }
 
 data Music { sounds: List<Sound> = [], length: Int = 0 }
 
@@ -79,6 +83,7 @@ type Composer {
   column: Int = 1,
   owner: Text = "",
   motifs: List<Music> = [],
+  instruments: List<Player> = [],
   mistake_odds: F64,
   first_mistake: Text? = none,
 }
@@ -176,16 +181,18 @@ fn Composer.plain_item(edit self) -> Music {
   Music { sounds: [Sound { from: 0, to: length, tone, past: [written] }], length }
 }
 
-type Call = transpose | invert | reverse | layer
+type Call = transpose | invert | reverse | layer | on
 
 fn Composer.call(edit self, depth: Int) -> Music {
-  which = Call.all[@rng.below(Call.all.size)]
+  calls = Call.all.filter(call => call != :on or @instruments.size > 0)
+  which = calls[@rng.below(calls.size)]
   source = @write(which.name)
   @write_all("(")
   subject = @phrase(depth)
   music = match which {
     :transpose => {
       by = @tone()
+      @write_all(",")
       @write_interval(by)
       subject.changed(source, "transposed {by.as_traced()}", sound => Sound {
         ..sound,
@@ -218,6 +225,11 @@ fn Composer.call(edit self, depth: Int) -> Music {
 
       together
     }
+    :on => {
+      player = @instruments[@rng.below(@instruments.size)].name
+      @write_all(", {player}")
+      subject.changed(source, "given to {player}", sound => Sound { ..sound, player })
+    }
   }
 
   @write_all(")")
@@ -228,10 +240,32 @@ fn Composer.call(edit self, depth: Int) -> Music {
 fn Composer.write_interval(edit self, by: Tone) {
   (direction, size) = if @rng.chance(0.5) { ("up", by) } else { ("down", by.negated()) }
   if size.letters() >= 0 and @rng.chance(0.7) {
-    @write_all(", {direction} {size.interval_name()}")
+    @write_all("{direction} {size.interval_name()}")
   } else {
-    @write_all(", {direction} {size.letters()} letters {counted(size.semitones(), "semitone")}")
+    @write_all("{direction} {size.letters()} letters {counted(size.semitones(), "semitone")}")
   }
+}
+
+fn Composer.player(edit self, name: Str) -> Player {
+  ends = [@tone(), @tone()].sorted_by(tone => tone.semitones())
+  Player { name, lowest: ends[0], highest: ends[1], sounds: Tone { fifths: 0, octaves: 0 } }
+}
+
+fn Player.ends(self) -> Text { "{@lowest.name()} to {@highest.name()}" }
+
+// These aren't in the order of the alphabet, and one is also a motif's name.
+const instrument_names: List<Text> = ["viola", "m0", "horn", "alto_2"]
+
+fn Composer.declare(edit self) {
+  var instrument = @player(instrument_names[@instruments.size])
+  @write_all("instrument {instrument.name} {instrument.ends()}")
+  if @rng.chance(0.7) {
+    instrument.sounds = @tone()
+    @write_all(", sounds")
+    @write_interval(instrument.sounds)
+  }
+
+  @instruments.push(instrument)
 }
 
 fn Composer.statement(edit self, name: Str) -> Music {
@@ -263,45 +297,77 @@ fn trace_lines(past: [Event]) -> Text {
   lines
 }
 
-// Returns all that standard error should have.
-fn report(sounds: [Sound], lowest: Tone, highest: Tone) -> Text {
-  range = "the range {lowest.name()} to {highest.name()}"
-  var text = "", outside = 0
-  for sound in sounds {
-    below = lowest.semitones() - sound.tone.semitones()
-    above = sound.tone.semitones() - highest.semitones()
-    if below <= 0 and above <= 0 { continue }
-    distance =
-      "{counted(max(below, above), "semitone")} {if below > 0 { "below" } else { "above" }}"
-    text.add("{sound.tone.name()} at beat {in_beats(sound.from)} is {distance} {range}\n")
-    text.add("{trace_lines(sound.past)}\n")
-    outside += 1
-  }
-
-  if outside == 0 { return "" }
-  verb = if outside == 1 { "is" } else { "are" }
-  "{text}{outside.with_commas()} of {sounds.size.with_noun("note")} {verb} outside {range}\n"
+fn Player.range(self) -> Text {
+  if @name == "-" { "the range {@ends()}" } else { "the {@name} range {@ends()}" }
 }
 
-fn listing(sounds: [Sound]) -> Text {
-  var text = "start\tlength\tnote\tkey\n"
+// Returns none unless the sound is this player's, and is out of reach.
+fn Player.complaint(self, sound: Sound) -> Text? {
+  below = @lowest.semitones() - sound.tone.semitones()
+  above = sound.tone.semitones() - @highest.semitones()
+  if sound.player != @name or (below <= 0 and above <= 0) { return none }
+  distance = "{counted(max(below, above), "semitone")} {if below > 0 { "below" } else { "above" }}"
+  "{sound.tone.name()} at beat {in_beats(sound.from)} is {distance} {@range()}"
+}
+
+// Returns all that standard error should have.
+fn report(sounds: [Sound], players: [Player]) -> Text {
+  var text = ""
   for sound in sounds {
-    text.add("{in_beats(sound.from)}\t{in_beats(sound.to - sound.from)}\t")
-    text.add("{sound.tone.name()}\t{60 + sound.tone.semitones()}\n")
+    for player in players {
+      if player.complaint(sound) is some(headline) {
+        text.add("{headline}\n{trace_lines(sound.past)}\n")
+      }
+    }
+  }
+
+  for player in players {
+    outside = sounds.count(sound => player.complaint(sound) is not none)
+    if outside == 0 { continue }
+    own = sounds.count(sound => sound.player == player.name)
+    verb = if outside == 1 { "is" } else { "are" }
+    text.add("{outside.with_commas()} of {own.with_noun("note")} {verb} outside {player.range()}\n")
   }
 
   text
 }
 
-// What the tool prints when it runs the script as s.motif.
-pub data Prediction { script: Text, exit_code: Int, stdout: Text, stderr: Text }
+fn listing(sounds: [Sound], names_players: Bool) -> Text {
+  var text = "start\tlength\tnote\tkey{if names_players { "\tinstrument" } else { "" }}\n"
+  for sound in sounds {
+    text.add("{in_beats(sound.from)}\t{in_beats(sound.to - sound.from)}\t")
+    text.add("{sound.tone.name()}\t{60 + sound.tone.semitones()}")
+    text.add(if names_players { "\t{sound.player}\n" } else { "\n" })
+  }
+
+  text
+}
+
+// What the tool prints when it's run with these options.
+pub data Run { options: Text, exit_code: Int, stdout: Text, stderr: Text }
+
+fn Run.of_list(options: Str, stdout: Str, stderr: Str) -> Run {
+  Run { options, exit_code: if stderr == "" { 0 } else { 1 }, stdout, stderr }
+}
+
+fn part_of(sounds: [Sound], player: Player) -> Run {
+  own = sounds.filter(sound => sound.player == player.name)
+  as_read = own.map(sound => Sound { ..sound, tone: sound.tone.plus(player.sounds.negated()) })
+  Run.of_list("--part {player.name}", listing(as_read, names_players: false), report(own, [player]))
+}
+
+// The runs are of the script as s.motif. The first is of the whole piece, and the rest of its
+// parts.
+pub data Prediction { script: Text, runs: List<Run> }
 
 pub type Definitions = Int where 0 <= it <= 12
 
-// The `play` and the `range` may stand anywhere among the definitions.
+// The `play`, the `range` and the instruments may stand anywhere among the definitions. A third of
+// the scripts have no instruments.
 pub fn predict(seed: u32, definitions: Definitions, mistake_odds: F64 = 0) -> Prediction {
   var composer = Composer { rng: random.new(seed), mistake_odds }, played = Music {}
-  ends = [composer.tone(), composer.tone()].sorted_by(tone => tone.semitones())
+  general = composer.player("-")
+  most_instruments = if composer.rng.below(3) == 0 { 0 } else { instrument_names.size }
   range_at = composer.rng.between(0, definitions)
   play_at = if composer.rng.chance(0.7) {
     definitions
@@ -310,40 +376,56 @@ pub fn predict(seed: u32, definitions: Definitions, mistake_odds: F64 = 0) -> Pr
   }
 
   for at in 0..=definitions {
-    if at == range_at {
-      composer.write_all("range {ends[0].name()} to {ends[1].name()}")
+    while composer.instruments.size < most_instruments and composer.rng.chance(0.5) {
+      composer.declare()
     }
 
+    if at == range_at { composer.write_all("range {general.ends()}") }
     if at == play_at { played = composer.statement("play") }
     if at < definitions { composer.motifs.push(composer.statement("m{at}")) }
   }
 
-  script = composer.script
+  (script, instruments) = (composer.script, composer.instruments)
   if composer.first_mistake is some(stderr) {
-    return Prediction { script, exit_code: 2, stdout: "", stderr }
+    options: List<Text> = ["", "--part viola"]
+    runs = options.map(each => Run { options: each, exit_code: 2, stdout: "", stderr })
+    return Prediction { script, runs }
   }
 
   sounds = played.sounds.sorted_by(sound => (sound.from, sound.tone.semitones()))
-  stderr = report(sounds, ends[0], ends[1])
-  Prediction {
-    script,
-    exit_code: if stderr == "" { 0 } else { 1 },
-    stdout: listing(sounds),
-    stderr,
-  }
+  stdout = listing(sounds, names_players: instruments.size > 0)
+  whole = Run.of_list("", stdout, report(sounds, instruments + [general]))
+  Prediction { script, runs: [whole] + instruments.map(player => part_of(sounds, player)) }
 }
 
 // Every run of the tests tries these, besides generated ones.
-pub fn samples() -> List<Prediction> { List.filled_by(100, seed => predict(u32(seed), seed % 13)) }
+pub fn samples() -> List<Prediction> { List.filled_by(250, seed => predict(u32(seed), seed % 13)) }
 
 test "the samples and their traces use the whole language" {
-  runs = samples()
-  wanted = ["reverse(layer(", "transpose(invert(", ", down m", ", up AA", ", down -", "// r\r"]
-  for words in wanted { expect runs.any(run => run.script.contains(words)) }
+  predictions = samples()
+  runs = predictions.flat_map(each => each.runs)
+  wanted = [
+    "reverse(layer(", "transpose(invert(", ", down m", ", up AA", ", down -", "// r\r", "on(on(",
+    "reverse(on(", ", sounds down",
+  ]
+  for words in wanted { expect predictions.any(each => each.script.contains(words)) }
   traced = [
-    "as part 4", "transposed down P", "transposed up d", "letters", "inverted around", "in m9",
-    "in play", "above", "below", "is 1 semitone ", "[",
+    "as part 4",
+    "transposed down P",
+    "transposed up d",
+    "letters",
+    "inverted around",
+    "in m9",
+    "in play",
+    "above",
+    "below",
+    "is 1 semitone ",
+    "[",
+    "given to m0",
+    "outside the alto_2 range",
+    "outside the range",
   ]
   for words in traced { expect runs.any(run => run.stderr.contains(words)) }
-  expect runs.any(run => run.stderr == "")
+  expect predictions.any(each => each.runs[0].stderr == "")
+  expect predictions.count(each => not each.script.contains("instrument")) >= 60
 }
