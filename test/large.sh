@@ -59,3 +59,21 @@ test "$(wc -l < out)" -eq 1001
 code=0
 { cat most.motif; echo C4; } | "$PROGRAM" > out 2> err || code=$?
 test "$code" -eq 2
+
+# A note keeps its instrument through 100,000 steps, and is then played 2^20 times. Finding who plays
+# it mustn't take a walk down its trail, nor may the summary take a pass for each instrument.
+awk 'BEGIN {
+  for (i = 0; i < 100000; i++) printf "instrument i%d C4 to C5, sounds down M2\n", i
+  print "m0 = on(C4, i99999)"
+  for (i = 1; i <= 100000; i++) printf "m%d = reverse(m%d)\n", i, i - 1
+  for (i = 100001; i <= 100020; i++) printf "m%d = m%d m%d\n", i, i - 1, i - 1
+  print "play on(B3, i0) m100020"
+}' > scored.motif
+code=0
+"$PROGRAM" scored.motif > out 2> err || code=$?
+test "$code" -eq 1
+test "$(tail -n 1 out | tr '\t' ' ')" = '1048576 1 C4 60 i99999'
+test "$(tail -n 1 err)" = '1 of 1 note is outside the i0 range C4 to C5'
+"$PROGRAM" --part i99999 scored.motif > out
+test "$(wc -l < out)" -eq 1048577
+test "$(tail -n 1 out | tr '\t' ' ')" = '1048576 1 D4 62'
