@@ -32,7 +32,7 @@ pub fn header(instruments: [Instrument]) -> Str {
 }
 
 pub fn row(note: Note, grid: Grid, instruments: [Instrument]) -> Text {
-  spec first_four = four_columns(note.start, note.length, note.pitch(), grid)
+  spec first_four = columns_of(note.start, note.length, note.pitch(), grid)
   claim if instruments.is_empty() {
     result == first_four + "\n"
   } else if note.instrument() is some(index) {
@@ -48,20 +48,23 @@ pub fn row(note: Note, grid: Grid, instruments: [Instrument]) -> Text {
 }
 
 pub fn part_row(reading: Reading, grid: Grid) -> Text {
-  claim result == four_columns(reading.start, reading.length, reading.pitch, grid) + "\n"
+  claim result == columns_of(reading.start, reading.length, reading.pitch, grid) + "\n"
 
   four_columns(reading.start, reading.length, reading.pitch, grid) + "\n"
 }
 
+spec fn columns_of(start: Ticks, length: Ticks, pitch: Pitch, grid: Grid) -> [u8] {
+  grid.text(start)
+    + "\t"
+    + grid.text(length)
+    + "\t"
+    + name_of(pitch)
+    + "\t"
+    + signed_decimal(pitch.key())
+}
+
 fn four_columns(start: Ticks, length: Ticks, pitch: Pitch, grid: Grid) -> Text {
-  claim result
-    == grid.text(start)
-      + "\t"
-      + grid.text(length)
-      + "\t"
-      + name_of(pitch)
-      + "\t"
-      + signed_decimal(pitch.key())
+  claim result == columns_of(start, length, pitch, grid)
 
   "{grid.text(start)}\t{grid.text(length)}\t{pitch.text()}\t{pitch.key()}"
 }
