@@ -1,12 +1,13 @@
 # motif
 
 A small language for transforming and layering musical motifs. Its interpreter prints a timed list
-of notes, spells each one correctly, and traces any that the instrument can't play back to its source.
+of notes, spells each one correctly, and traces any that its instrument can't play back to its source.
 
     stet build
     tmp/main examples/canon.motif
     echo 'play transpose(D4, up 2 letters 4 semitones)' | tmp/main
     tmp/main --range G3..A7 examples/canon.motif
+    tmp/main --part clarinet examples/duo.motif
 
 ## An example
 This is examples/canon.motif:
@@ -52,13 +53,14 @@ The exit code is 0 if all is well, 1 if some notes are out of range (the list st
 a mistake in the script or the command, and 3 if the list couldn't be written.
 
 ## The language
-Line breaks count as spaces, and `//` begins a comment. There are three statements:
+Line breaks count as spaces, and `//` begins a comment. There are four statements:
 
 | Statement | Meaning |
 |-|-|
 | `NAME = PHRASE` | Names a motif. A name is a small letter, then any ASCII letters, digits or `_`. Define it once, before it's used. An undefined name is a mistake. |
 | `play PHRASE` | Says what to list. A script has exactly one. |
-| `range C4 to C7` | Gives the instrument's lowest and highest notes. `--range C4..C7` takes its place. With neither, nothing is checked. |
+| `instrument flute C4 to C7` | Declares an instrument, with its lowest and highest notes. It may end with an interval, as in `, sounds down M2`. Name it as you would a motif, and declare it once, before it's used. It may share a motif's name. |
+| `range C4 to C7` | Gives the lowest and highest for notes that are on no instrument. `--range C4..C7` takes its place. With neither, those notes aren't checked. |
 
 A phrase is one or more of these, played one after another:
 
@@ -71,6 +73,7 @@ A phrase is one or more of these, played one after another:
 | `invert(PHRASE, around G4)` | Mirrors every pitch around a note, by both letters and semitones. |
 | `reverse(PHRASE)` | Plays it backward, rests and all. A layered part that ended early enters late. |
 | `layer(PHRASE, PHRASE, …)` | Starts the parts together, and lasts as long as the longest. |
+| `on(PHRASE, flute)` | Gives the notes to an instrument, and changes no pitch or time. They keep it through names and other calls. The outermost `on` wins, so a finished line can be rescored. |
 
 An interval is either its two counts, as in `2 letters 4 semitones`, or its usual name. That's `P`
 (perfect), `M` (major), `m` (minor), `A` (augmented) or `d` (diminished) and a number, as in `P5`,
@@ -86,10 +89,54 @@ memory. A piece of a million notes that is made by doubling takes about a second
 grows a bar at a time, as in `m2 = m1 bar`, costs far more: 5,000 bars of four notes reach the limit,
 and 3 GB. List the bars in one phrase instead.
 
+## Instruments and parts
+This is examples/duo.motif:
+
+    // The clarinet reads a tone above what is heard, and the flute's last note is too low.
+    instrument flute C4 to C7
+    instrument clarinet D3 to Bb6, sounds down M2
+
+    theme = E4 D#4
+
+    play layer(on(theme, clarinet), on(transpose(theme, down M3), flute)) E3
+
+If a script declares any instrument, the list has a fifth column, with `-` for a note on none:
+
+    start   length  note    key     instrument
+    0       1       C4      60      flute
+    0       1       E4      64      clarinet
+    1       1       B3      59      flute
+    1       1       D#4     63      clarinet
+    2       1       E3      52      -
+
+A note on an instrument is checked against that range alone, and its trace has every `on` that it
+went through. The summary has a line for each instrument with notes outside, in the order declared,
+and then one for notes on no instrument. Each line counts only its own notes.
+
+    B3 at beat 1 is 1 semitone below the flute range C4 to C7
+      examples/duo.motif:5:12  in theme  D#4  written
+      examples/duo.motif:7:36  in play   B3   transposed down M3
+      examples/duo.motif:7:33  in play   B3   given to flute
+      examples/duo.motif:7:6   in play   B3   layered as part 2
+
+    1 of 2 notes is outside the flute range C4 to C7
+
+A script's notes and ranges are always at sounding pitch, and `sounds` leads from what the player
+reads to what is heard. `--part clarinet` lists only that instrument's notes, at their times in the
+whole piece, as its player reads them:
+
+    start   length  note    key
+    0       1       F#4     66
+    1       1       E#4     65
+
+Only those notes are checked, and their traces stay at sounding pitch. A name that isn't declared
+exits with 2 and no list. A pitch to be read that has too many octaves or accidentals is a mistake at
+the `play`.
+
 ## What's proved, and what's tested
 Most of the proofs begin once a script has been read. These hold for every input:
 - **The piece is what the script means,** as src/meaning.stet defines it. Each item applies its own
-  operation, with its own interval, axis, part number and place. A phrase plays its items in order,
+  operation, with its own interval, axis, part number, instrument and place. A phrase plays its items in order,
   and a name stands for its definition's music.
 - **Spelling.** Transposition moves every note by exactly the interval's letters and semitones, and
   inversion mirrors both counts. The counts allow only one spelling. A pitch's step and key follow
@@ -98,35 +145,45 @@ Most of the proofs begin once a script has been read. These hold for every input
 - **Alignment.** Reversal mirrors every note within the whole motif. Any two notes keep the gap
   between them, and sound together for as long as they did. Layered parts keep their own timing. No
   transformation loses or adds a note, or changes its length.
+- **Scoring.** `on` gives every note of its phrase to its instrument, and changes no pitch, start or
+  length. No other transformation changes a note's instrument.
 - **Time.** A length has the value of the fraction that was written. Refining the grid for it keeps
   every earlier length on the grid, and is refused only if the finer grid can't be held. Turning a
   length into ticks rounds nothing, and a printed time is exactly the time that was counted, in
   lowest terms.
 - **The list** is the heading and one row for each note of the piece. It goes by start, then from
-  low to high, and then in the order of the parts. A script gets either a list or a mistake with a
-  place, and never both.
-- **The range check** is run on the notes that were listed, against `--range` or else the script's
-  range. Each note outside it gets its own trace on standard error, in the list's order, and no other
-  note does. The exit code is then 1 if there are any, and 0 if there are none.
+  low to high, and then in the order of the parts. A row names its note's instrument if the script
+  declares any. A script gets either a list or a refusal, and never both. A refusal is a mistake with
+  a place, unless `--part` names none of the script's instruments.
+- **A part** has just the named instrument's rows of the full list, in order and at the same times.
+  Each pitch in it, moved by `sounds` in both letters and semitones, is the one that is heard. It is
+  refused, at the `play`, just when one of its own notes has no such pitch within the limits.
+- **The range check** is run on the notes that were listed, at sounding pitch. A note goes by its
+  instrument's range, or if it has none, by `--range` or else the script's range. Each note outside
+  gets its own trace on standard error, in the list's order, and no other note does. The exit code is
+  then 1 if there are any, and 0 if there are none.
 - **Trails.** A note's trail has the written note and then each transformation, in order. Each step
   explains the pitch that follows it, and a note's history lists its whole trail.
 - **Limits.** Music that is too long to time, or a note with too many octaves or accidentals, is
   always refused, played or not. The place given is the first such in the script, unless the `play`
-  has already been refused for its size. A script that was read is refused for no other reason. A piece
-  that is accepted has at most 50 million notes, but that a smaller one is accepted is only tested.
+  has already been refused for its size. A script that was read is refused for no other reason, apart
+  from those two with `--part`. A piece that is accepted has at most 50 million notes, but that a
+  smaller one is accepted is only tested.
 
 These are only tested:
 - Reading a script: its tokens and places, names, intervals and grammar, and which texts are refused.
   That includes what the parser keeps when it stops, and so which comes first of a mistake in reading
   and going past a limit.
 - Counting the notes that a piece takes to build, and so just when it's refused for its size.
-- What a trace prints from a note's history: its places, motif names, pitches and intervals.
+- What a trace prints from a note's history: its places, names, pitches and intervals.
+- The summary after the traces: its lines, their order and the counts that they show.
 - The words of the heading and the mistakes, and that a mistake reaches standard error.
 
 Besides examples and damaged scripts, whole runs on generated scripts are compared, byte for byte, with
 a separate model that spells by the line of fifths (src/model.tests). Those scripts nest every kind
-of call, and some have mistakes planted in them. test/large.sh runs the largest ones.
+of call, and some have mistakes planted in them. Each of their parts is compared too.
+test/large.sh runs the largest ones.
 
-Three things are checked at run time, and would stop the tool with a panic and no list: that the
-parser put every length on the grid, that each name refers to an earlier definition, and that each
-motif which the piece uses was built.
+Four things are checked at run time, and would stop the tool with a panic: that the
+parser put every length on the grid, that each name refers to an earlier definition, that each
+`on` refers to a declared instrument, and that each motif which the piece uses was built.

@@ -501,3 +501,31 @@ test "a script that is cut short anywhere in its scoring is refused at one place
     }
   })
 }
+
+const duo: [u8] = embed "../examples/duo.motif"
+
+test "the README's duo has a clarinet part, and one note that is too low for the flute"
+    with scenarios {
+  stdout = scored([
+    "0 1 C4 60 flute",
+    "0 1 E4 64 clarinet",
+    "1 1 B3 59 flute",
+    "1 1 D#4 63 clarinet",
+    "2 1 E3 52 -",
+  ])
+  stderr = """
+    B3 at beat 1 is 1 semitone below the flute range C4 to C7
+      duo:5:12  in theme  D#4  written
+      duo:7:36  in play   B3   transposed down M3
+      duo:7:33  in play   B3   given to flute
+      duo:7:6   in play   B3   layered as part 2
+
+    1 of 2 notes is outside the flute range C4 to C7
+
+    """
+  with_tool(() => {
+    write_file("duo", duo)
+    expect run_command("duo") == CommandResult { exit_code: 1, stdout, stderr }
+    expect run_command("--part clarinet duo") == plays(["0 1 F#4 66", "1 1 E#4 65"])
+  })
+}
