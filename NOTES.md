@@ -1,9 +1,12 @@
 # Notes
 
 ## Open questions about the spec
-- **Which comes first, a pitch that a player can't read or a mistake after the `play`?** The later
-  mistake. A part is only made from a script that is sound, so `--part` never changes which of a
-  script's own mistakes is reported.
+- **Is a note a repeat if other transformations carried it to the same pitch?** No, for now. The ticket
+  "Trace a repeated note once" asks only for the same written note and spelled pitch. But in
+  `on(bar, flute) on(bar, oboe)` or `bar reverse(bar)`, the first note's trace lacks the second's `on`
+  or `reverse`. That would break rule 6, which the ticket doesn't name, so each keeps its own trace.
+  So do the parts of one `layer`, and two calls that read alike but stand at different places. To
+  gather those too, rule 6 and SPEC.md's "every transformation" would have to give way.
 
 ## Rules that must always hold
 1. A transposed note is spelled by both counts of the interval. D up two letters and four
@@ -19,6 +22,9 @@
 8. A player's part, moved by the instrument's `sounds` in both letters and semitones, is exactly that
    instrument's rows of the full list, in order.
 9. Giving notes to instruments never changes which pitches sound, or when.
+10. The beats in the headlines and the `again` lines account for every unplayable note exactly once,
+    and for no other note.
+11. Gathering repeats never changes the list, the summary or the exit code.
 
 ## Other rules
 - A range is about the keys that can be sounded, so B#3 is inside one that starts at C4, and both
@@ -41,7 +47,7 @@
 - With `--part`, neither `range` nor `--range` has any effect, and only that part's pitches have to
   be within the limits as they are read.
 - Parts that sound the same key at the same time each keep their note, in the order of the parts.
-- A note that is played several times out of range is traced each time.
+- A mistake after the `play` is reported ahead of a pitch that a player can't read.
 - If the list can't be written, or its reader goes away as `head` does, the range isn't checked.
 - Rests aren't listed, so a piece of only rests prints just the heading.
 - A trace gives an interval by its name, however the script wrote it, or by its counts if it is
