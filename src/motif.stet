@@ -2,7 +2,7 @@
 import ./interval { Interval }
 import ./pitch { Pitch }
 import ./place { Place }
-import ./trail { Change, Step, Trail }
+import ./trail { Change, Numbering, Step, Trail }
 
 pub type Ticks = Int where it >= 0
 
@@ -83,7 +83,11 @@ fn carry_all(notes: [Note], step: Step) -> List<Note> {
   claim if succeeds { all_carried(result, notes, step) }
   claim if fails { overflows(notes, step.change) }
 
-  notes.map(note => Note { ..note, trail: trail.extend(note.trail, step) else fail Overflow.pitch })
+  var numbering = Numbering.from(0)
+  notes.map(note => {
+    number = numbering.next(note.trail.value)
+    Note { ..note, trail: trail.extend(note.trail, step, number) else fail Overflow.pitch }
+  })
 }
 
 pub fn Motif.transposed(self, by: Interval, place: Place) -> Motif {
@@ -115,7 +119,8 @@ pub fn Motif.reversed(self, place: Place) -> Motif {
   }
 
   step = Step { change: :reversed, place }
-  notes = @notes.map(note => note.retimed(@length - note.end(), step))
+  var numbering = Numbering.from(0)
+  notes = @notes.map(note => note.retimed(@length - note.end(), step, edit numbering))
   Motif { notes, length: @length }
 }
 
@@ -148,7 +153,8 @@ pub fn Motif.layer(edit self, part: Motif, number: Int, place: Place) {
 
   step = Step { change: :layered(number), place }
   @length = max(@length, part.length)
-  @notes.append(part.notes.map(note => note.retimed(note.start, step)))
+  var numbering = Numbering.from(@notes.size)
+  @notes.append(part.notes.map(note => note.retimed(note.start, step, edit numbering)))
 }
 
 // Gives every note to the instrument, whichever one had it before.
@@ -162,14 +168,17 @@ pub fn Motif.given_to(self, instrument: Size, place: Place) -> Motif {
     == @notes.map(note => (note.start, note.length, note.pitch()))
 
   step = Step { change: :given(instrument), place }
-  Motif { notes: @notes.map(note => note.retimed(note.start, step)), length: @length }
+  var numbering = Numbering.from(0)
+  notes = @notes.map(note => note.retimed(note.start, step, edit numbering))
+  Motif { notes, length: @length }
 }
 
 // Records a step that leaves the pitch alone.
-fn Note.retimed(self, start: Ticks, step: Step) -> Note {
+fn Note.retimed(self, start: Ticks, step: Step, edit numbering: Numbering) -> Note {
   proved require step.change is :reversed | :layered(_) | :given(_)
   claim never panics
 
-  later = trail.extend(@trail, step) else panic("the pitch is unchanged, so it can be held")
+  number = numbering.next(@trail.value)
+  later = trail.extend(@trail, step, number) else panic("the pitch is unchanged, so it can be held")
   Note { start, length: @length, trail: later }
 }

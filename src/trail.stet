@@ -16,9 +16,10 @@ pub data Step { change: Change, place: Place }
 
 // A note's pitch and instrument are kept only here, so nothing can change them without leaving a
 // step. The earlier trail is shared, since a motif that is used many times has the same past each
-// time.
+// time. `number` tells it from the other trails that end at the same call, and is from a Numbering.
 pub type Trail {
   pub readonly pitch: Pitch,
+  pub readonly number: u32,
   pub readonly instrument: Size?,
   pub readonly origin: Origin,
 }
@@ -56,11 +57,11 @@ pub spec fn follows(later: Trail, earlier: Trail, step: Step) -> Bool {
 pub fn start(pitch: Pitch, place: Place) -> Frozen<Trail> {
   claim result.pitch == pitch and result.origin is :written(at) and at == place
 
-  Frozen.of(Trail { pitch, instrument: none, origin: :written(place) })
+  Frozen.of(Trail { pitch, number: 0, instrument: none, origin: :written(place) })
 }
 
 // Returns none if no Pitch can hold the step's result.
-pub fn extend(earlier: Frozen<Trail>, step: Step) -> Frozen<Trail>? {
+pub fn extend(earlier: Frozen<Trail>, step: Step, number: u32) -> Frozen<Trail>? {
   claim if result is some(later) { follows(later.value, earlier.value, step) }
   claim if result is none {
     every to: Pitch { not explains(step.change, earlier.pitch, to) }
@@ -73,7 +74,39 @@ pub fn extend(earlier: Frozen<Trail>, step: Step) -> Frozen<Trail>? {
   }
 
   instrument = if step.change is :given(to) { some(to) } else { earlier.instrument }
-  Frozen.of(Trail { pitch, instrument, origin: :carried(step, earlier) })
+  Frozen.of(Trail { pitch, number, instrument, origin: :carried(step, earlier) })
+}
+
+// Stands for a whole trail, which may be too long to walk for every note. Two notes of a piece have
+// the same route just when they have the same history.
+pub data Route { last_place: Place, number: u32 }
+
+pub fn Trail.route(self) -> Route {
+  last_place = match @origin {
+    :written(place) => place
+    :carried(step, _) => step.place
+  }
+
+  Route { last_place, number: @number }
+}
+
+// Numbers the notes that go through a call, in order. Each gets the position, among that call's
+// notes, of the first one with the same history.
+//
+// This needs no walk down a trail, because each written note and each call is built once, and its
+// notes stay together and in order wherever they are used. So it's enough to know where the notes
+// from each place first began. Their own numbers count on from there.
+pub type Numbering { position: u32, began: Map<Place, u32> }
+
+pub fn Numbering.from(position: Size) -> Numbering {
+  Numbering { position: u32(position), began: Map() }
+}
+
+pub fn Numbering.next(edit self, earlier: Trail) -> u32 {
+  route = earlier.route()
+  number = @began.get_or_insert(route.last_place, @position) + route.number
+  @position += 1
+  number
 }
 
 // One line of a note's history: the pitch that it had after something happened at `place`. The

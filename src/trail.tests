@@ -1,7 +1,7 @@
 import ./helpers { line, named }
 
 fn after(earlier: Frozen<Trail>, change: Change, place: Place) -> Frozen<Trail> {
-  extend(earlier, Step { change, place }) else panic("the pitch is near middle C")
+  extend(earlier, Step { change, place }, number: 0) else panic("the pitch is near middle C")
 }
 
 test "a history begins with the written note, and has each step with the pitch that it left" {
