@@ -13,6 +13,7 @@ import ./listing
 import ./motif { Note }
 import ./place { Mistake }
 import ./player { Reading }
+import ./repeats
 import ./syntax { Script }
 import ./tokens
 import ./tracing
@@ -83,13 +84,20 @@ fn report_mistake(file_name: Str, mistake: Mistake) -> u8 {
 fn check_range(notes: [Note], ranges: Ranges, script: Script, file_name: Str) -> u8 {
   spec outside = notes.filter(note => ranges.rule_out(note))
   claim result == if outside.is_empty() { 0 } else { 1 }
-  claim tracing.explain.calls.size == outside.size
 
-  // Each of those notes gets its own trace, in the order of the list, and each trace is printed.
-  claim before tracing.explain(note, against, _, _) {
-    tracing.explain.calls.size < outside.size
-      and identical(note, outside[tracing.explain.calls.size])
-      and ranges.applies(against, note)
+  // Just those notes are gathered. Each group gets one trace, in order, and each trace is printed.
+  claim before repeats.gather(gathered) { identical(gathered, outside) }
+  claim if outside.is_empty() {
+    tracing.explain never called
+  } else {
+    last repeats.gather(_) returned groups and tracing.explain.calls.size == groups.size
+  }
+
+  claim before tracing.explain(group, against, _, _) {
+    last repeats.gather(_) returned groups
+      and tracing.explain.calls.size < groups.size
+      and identical(group, groups[tracing.explain.calls.size])
+      and every note in group { ranges.applies(against, note) }
   }
 
   claim after tracing.explain(_, _, _, _) returned text { io.print_error(text) called }
@@ -97,9 +105,9 @@ fn check_range(notes: [Note], ranges: Ranges, script: Script, file_name: Str) ->
   unplayable = ranges.unplayable(notes)
   if unplayable.is_empty() { return 0 }
 
-  for note in unplayable {
-    range = ranges.for_note(note) else panic("a note that is unplayable has a range")
-    io.print_error(tracing.explain(note, range, script, file_name))
+  for group in repeats.gather(unplayable) {
+    range = ranges.for_note(group[0]) else panic("a note that is unplayable has a range")
+    io.print_error(tracing.explain(group, range, script, file_name))
   }
 
   io.print_error(tracing.summary(unplayable, notes, ranges))

@@ -310,13 +310,36 @@ fn Player.complaint(self, sound: Sound) -> Text? {
   "{sound.tone.name()} at beat {in_beats(sound.from)} is {distance} {@range()}"
 }
 
+// The ticket asks for the same written note and the same spelled pitch. Rule 6 in NOTES.md adds
+// that the earlier trace has to show every transformation that this sound went through.
+fn Sound.repeats(self, earlier: Sound) -> Bool {
+  @past[0].source == earlier.past[0].source
+    and @tone == earlier.tone
+    and @past[1..] == earlier.past[1..]
+}
+
+fn again(repeats: [Sound]) -> Text {
+  var line = ""
+  for at, sound in repeats {
+    if at == 0 {
+      line.add(if repeats.size > 1 { "  again at beats" } else { "  again at beat" })
+    }
+
+    line.add(" {in_beats(sound.from)}{if at + 1 < repeats.size { "," } else { "\n" }}")
+  }
+
+  line
+}
+
 // Returns all that standard error should have.
 fn report(sounds: [Sound], players: [Player]) -> Text {
   var text = ""
-  for sound in sounds {
+  for at, sound in sounds {
+    if sounds[..at].any(earlier => sound.repeats(earlier)) { continue }
     for player in players {
       if player.complaint(sound) is some(headline) {
-        text.add("{headline}\n{trace_lines(sound.past)}\n")
+        repeats = sounds[at + 1..].filter(later => later.repeats(sound))
+        text.add("{headline}\n{trace_lines(sound.past)}{again(repeats)}\n")
       }
     }
   }
@@ -424,6 +447,8 @@ test "the samples and their traces use the whole language" {
     "given to m0",
     "outside the alto_2 range",
     "outside the range",
+    "again at beat ",
+    "again at beats ",
   ]
   for words in traced { expect runs.any(run => run.stderr.contains(words)) }
   expect predictions.any(each => each.runs[0].stderr == "")

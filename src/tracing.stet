@@ -1,12 +1,17 @@
 // Explains how a note came to be outside the range that applies to it.
 import unicode
+import ./beats { Grid }
 import ./instrument { Range, Ranges }
 import ./motif { Note }
 import ./syntax { Script }
 import ./trail { Change }
 
-// Returns a headline, then a line for the written note and one for each transformation since.
-pub fn explain(note: Note, range: Range, script: Script, file_name: Str) -> Text {
+// Returns a headline, then a line for the written note and one for each transformation since. Those
+// are of the group's first note. The rest are its repeats, which share a last line.
+pub fn explain(group: [Note], range: Range, script: Script, file_name: Str) -> Text {
+  require not group.is_empty()
+
+  note = group[0]
   overshoot = range.overshoot(note.pitch())
   distance = overshoot.abs().with_noun("semitone")
   side = if overshoot > 0 { "above" } else { "below" }
@@ -23,7 +28,13 @@ pub fn explain(note: Note, range: Range, script: Script, file_name: Str) -> Text
     entry.pitch.text(),
     if entry.change is some(change) { describe_change(change, script) } else { "written" },
   ])
-  "{headline}\n{unicode.format_table(rows, [])}"
+  "{headline}\n{unicode.format_table(rows, [])}{again_line(group[1..], script.grid)}"
+}
+
+fn again_line(repeats: [Note], grid: Grid) -> Text {
+  if repeats.is_empty() { return "" }
+  noun = if repeats.size == 1 { "beat" } else { "beats" }
+  "  again at {noun} {repeats.map(note => grid.text(note.start)).join(", ")}\n"
 }
 
 // Returns a line for each instrument that has unplayable notes, and then one for those on none.
