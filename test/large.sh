@@ -77,3 +77,33 @@ test "$(tail -n 1 err)" = '1 of 1 note is outside the i0 range C4 to C5'
 "$PROGRAM" --part i99999 scored.motif > out
 test "$(wc -l < out)" -eq 1048577
 test "$(tail -n 1 out | tr '\t' ' ')" = '1048576 1 D4 62'
+
+# One unplayable note is played 2^20 times. Its 100,000 steps were built twice over, and a last one
+# for each playing, but gathering the repeats mustn't take a walk down their trails.
+awk 'BEGIN {
+  print "range C4 to C6\ntap = B3\nm0 = tap tap"
+  for (i = 1; i <= 100000; i++) printf "m%d = reverse(m%d)\n", i, i - 1
+  for (i = 100001; i <= 100019; i++) printf "m%d = m%d m%d\n", i, i - 1, i - 1
+  print "play reverse(m100019)"
+}' > repeated.motif
+code=0
+"$PROGRAM" repeated.motif > out 2> err || code=$?
+test "$code" -eq 1
+test "$(grep '^B3' err)" = 'B3 at beat 0 is 1 semitone below the range C4 to C6'
+awk 'BEGIN {
+  printf "  again at beats 1"
+  for (i = 2; i < 1048576; i++) printf ", %d", i
+  print "\n\n1,048,576 of 1,048,576 notes are outside the range C4 to C6"
+}' > expected
+tail -n 3 err | cmp - expected
+
+# A million unplayable notes are each written out, so none is a repeat.
+awk 'BEGIN {
+  print "range C4 to C6\nplay"
+  for (i = 0; i < 1000000; i++) print "B3"
+}' > distinct.motif
+code=0
+"$PROGRAM" distinct.motif > out 2> err || code=$?
+test "$code" -eq 1
+test "$(grep -c '^B3 at beat' err)" -eq 1000000
+test "$(wc -l < err)" -eq 3000001
