@@ -118,22 +118,21 @@ pub fn Motif.reversed(self, place: Place) -> Motif {
     is_carried(result.notes[at], note, Step { change: :reversed, place }, @length - end_of(note))
   }
 
+  // No two notes drift against each other, whichever parts they are in. Notes that began together
+  // end together, the gap between any two is kept, and so is their harmony.
+  claim every first, a in @notes {
+    every second, b in @notes {
+      end_of(result.notes[first]) - end_of(result.notes[second]) == b.start - a.start
+        and result.notes[first].start - end_of(result.notes[second]) == b.start - end_of(a)
+        and overlap(result.notes[first], result.notes[second]) == overlap(a, b)
+    }
+  }
+
   step = Step { change: :reversed, place }
   var numbering = Numbering.from(0)
-  notes = @notes.map(note => note.retimed(@length - note.end(), step, edit numbering))
+  notes =
+    @notes.map(note => note.retimed(@length - note.end(), step, numbering.next(note.trail.value)))
   Motif { notes, length: @length }
-}
-
-// No two notes drift against each other, whichever parts they are in. Notes that began together end
-// together, the gap between any two is kept, and so is their harmony.
-pub proof fn reversal_keeps_parts_aligned(motif: Motif, place: Place, first: Size, second: Size) {
-  require first < motif.notes.size and second < motif.notes.size
-
-  spec (a, b) = (motif.notes[first], motif.notes[second])
-  spec backward = motif.reversed(place).notes
-  claim end_of(backward[first]) - end_of(backward[second]) == b.start - a.start
-  claim backward[first].start - end_of(backward[second]) == b.start - end_of(a)
-  claim overlap(backward[first], backward[second]) == overlap(a, b)
 }
 
 // The claims don't use `Note.end`, so that a slip in it can't change them too.
@@ -154,7 +153,9 @@ pub fn Motif.layer(edit self, part: Motif, number: Int, place: Place) {
   step = Step { change: :layered(number), place }
   @length = max(@length, part.length)
   var numbering = Numbering.from(@notes.size)
-  @notes.append(part.notes.map(note => note.retimed(note.start, step, edit numbering)))
+  @notes.append(
+    part.notes.map(note => note.retimed(note.start, step, numbering.next(note.trail.value)))
+  )
 }
 
 // Gives every note to the instrument, whichever one had it before.
@@ -169,16 +170,15 @@ pub fn Motif.given_to(self, instrument: Size, place: Place) -> Motif {
 
   step = Step { change: :given(instrument), place }
   var numbering = Numbering.from(0)
-  notes = @notes.map(note => note.retimed(note.start, step, edit numbering))
+  notes = @notes.map(note => note.retimed(note.start, step, numbering.next(note.trail.value)))
   Motif { notes, length: @length }
 }
 
 // Records a step that leaves the pitch alone.
-fn Note.retimed(self, start: Ticks, step: Step, edit numbering: Numbering) -> Note {
+fn Note.retimed(self, start: Ticks, step: Step, number: u32) -> Note {
   proved require step.change is :reversed | :layered(_) | :given(_)
   claim never panics
 
-  number = numbering.next(@trail.value)
   later = trail.extend(@trail, step, number) else panic("the pitch is unchanged, so it can be held")
   Note { start, length: @length, trail: later }
 }
