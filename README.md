@@ -49,6 +49,11 @@ Each note outside the range is traced on standard error, with the line and colum
 
     1 of 12 notes is outside the range C4 to C7
 
+A repeat gets no trace of its own. That's a note that came from the same written note as an earlier one,
+through the same calls, and so has the same pitch. The first one's trace ends with all the repeats'
+beats, as in `again at beats 3, 5, 7`, and the summary still counts them. A note that reached the pitch
+another way, as in `bar reverse(bar)` or `layer(bar, bar)`, has its own trace.
+
 The exit code is 0 if all is well, 1 if some notes are out of range (the list still has them), 2 for
 a mistake in the script or the command, and 3 if the list couldn't be written.
 
@@ -160,8 +165,9 @@ Most of the proofs begin once a script has been read. These hold for every input
   refused, at the `play`, just when one of its own notes has no such pitch within the limits.
 - **The range check** is run on the notes that were listed, at sounding pitch. A note goes by its
   instrument's range, or if it has none, by `--range` or else the script's range. Each note outside
-  gets its own trace on standard error, in the list's order, and no other note does. The exit code is
-  then 1 if there are any, and 0 if there are none.
+  is in exactly one group, and no other note is in any. A group's notes have the same spelled pitch and
+  instrument, and are in the list's order. Each group gets one trace on standard error, in the order of
+  their first notes. The exit code is then 1 if there are any, and 0 if there are none.
 - **Trails.** A note's trail has the written note and then each transformation, in order. Each step
   explains the pitch that follows it, and a note's history lists its whole trail.
 - **Limits.** Music that is too long to time, or a note with too many octaves or accidentals, is
@@ -175,7 +181,9 @@ These are only tested:
   That includes what the parser keeps when it stops, and so which comes first of a mistake in reading
   and going past a limit.
 - Counting the notes that a piece takes to build, and so just when it's refused for its size.
-- What a trace prints from a note's history: its places, names, pitches and intervals.
+- That two notes are grouped just when they came from the same written note through the same calls.
+- What a trace prints: its places, names, pitches and intervals, and the beats in its headline and its
+  `again` line.
 - The summary after the traces: its lines, their order and the counts that they show.
 - The words of the heading and the mistakes, and that a mistake reaches standard error.
 
@@ -184,6 +192,7 @@ a separate model that spells by the line of fifths (src/model.tests). Those scri
 of call, and some have mistakes planted in them. Each of their parts is compared too.
 test/large.sh runs the largest ones.
 
-Four things are checked at run time, and would stop the tool with a panic: that the
+Five things are checked at run time, and would stop the tool with a panic: that the
 parser put every length on the grid, that each name refers to an earlier definition, that each
-`on` refers to a declared instrument, and that each motif which the piece uses was built.
+`on` refers to a declared instrument, that each motif which the piece uses was built, and that a
+note's number within a call fits in 32 bits.
