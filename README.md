@@ -139,7 +139,7 @@ exits with 2 and no list. A pitch to be read that has too many octaves or accide
 the `play`.
 
 ## What's proved, and what's tested
-Most of the proofs begin once a script has been read. These hold for every input:
+Most of the proofs begin once a script has been read. These hold for every run that finishes:
 - **The piece is what the script means,** as src/meaning.stet defines it. Each item applies its own
   operation, with its own interval, axis, part number, instrument and place. A phrase plays its items in order,
   and a name stands for its definition's music.
@@ -152,10 +152,9 @@ Most of the proofs begin once a script has been read. These hold for every input
   transformation loses or adds a note, or changes its length.
 - **Scoring.** `on` gives every note of its phrase to its instrument, and changes no pitch, start or
   length. No other transformation changes a note's instrument.
-- **Time.** A length has the value of the fraction that was written. Refining the grid for it keeps
-  every earlier length on the grid, and is refused only if the finer grid can't be held. Turning a
-  length into ticks rounds nothing, and a printed time is exactly the time that was counted, in
-  lowest terms.
+- **Time.** A length has the value of the fraction that was written, and nothing is rounded. A printed
+  time is exact, and in lowest terms. A length is refused as too fine only if no division of the beat
+  within the limits fits both it and the earlier lengths.
 - **The list** is the heading and one row for each note of the piece. It goes by start, then from
   low to high, and then in the order of the parts. A row names its note's instrument if the script
   declares any. A script gets either a list or a refusal, and never both. A refusal is a mistake with
@@ -163,36 +162,36 @@ Most of the proofs begin once a script has been read. These hold for every input
 - **A part** has just the named instrument's rows of the full list, in order and at the same times.
   Each pitch in it, moved by `sounds` in both letters and semitones, is the one that is heard. It is
   refused, at the `play`, just when one of its own notes has no such pitch within the limits.
-- **The range check** is run on the notes that were listed, at sounding pitch. A note goes by its
-  instrument's range, or if it has none, by `--range` or else the script's range. Each note outside
-  is in exactly one group, and no other note is in any. A group's notes have the same spelled pitch and
-  instrument, and are in the list's order. Each group gets one trace on standard error, in the order of
-  their first notes. The exit code is then 1 if there are any, and 0 if there are none.
-- **Trails.** A note's trail has the written note and then each transformation, in order. Each step
-  explains the pitch that follows it, and a note's history lists its whole trail.
+- **The range check** is run on the listed notes, at sounding pitch, once the whole list has been
+  written. A note goes by its instrument's range, or if it has none, by `--range` or else the script's
+  range. The exit code is then 1 if any note is outside, and 0 if none is.
+- **Repeats.** Each note outside its range is assigned to exactly one trace on standard error, and no
+  other note is. Notes that share a trace have the same spelled pitch and instrument. Traces go in the
+  order of their first notes in the list.
+- **History.** Each note keeps a record of the note that was written and every transformation since,
+  in order, with the right pitch after each.
 - **Limits.** Music that is too long to time, or a note with too many octaves or accidentals, is
   always refused, played or not. The place given is the first such in the script, unless the `play`
-  has already been refused for its size. A script that was read is refused for no other reason, apart
-  from those two with `--part`. A piece that is accepted has at most 50 million notes, but that a
-  smaller one is accepted is only tested.
+  has already been refused for its size. A piece of more than 50 million notes is always refused.
 
 These are only tested:
-- Reading a script: its tokens and places, names, intervals and grammar, and which texts are refused.
-  That includes what the parser keeps when it stops, and so which comes first of a mistake in reading
-  and going past a limit.
-- Counting the notes that a piece takes to build, and so just when it's refused for its size.
-- That two notes are grouped just when they came from the same written note through the same calls.
-- What a trace prints: its places, names, pitches and intervals, and the beats in its headline and its
-  `again` line.
+- That a script within the limits gets its list. The proofs would allow any script to be refused at its
+  `play` as too large, since they don't cover counting the notes that it takes to build.
+- Reading the command line and the script: which notes, lengths, intervals, names, ranges and places
+  the text stands for, and which texts are refused. That includes which is reported first, a mistake
+  in reading or going past a limit.
+- That two notes share a trace just when they came from the same written note through the same calls.
+- All that a trace prints: that it shows the note's whole history, its places, names, pitches and
+  intervals, how far outside the note is, and the beats in its headline and its `again` line.
 - The summary after the traces: its lines, their order and the counts that they show.
-- The words of the heading and the mistakes, and that a mistake reaches standard error.
+- The words of the heading and the mistakes, and that a mistake reaches standard error with its place.
 
 Besides examples and damaged scripts, whole runs on generated scripts are compared, byte for byte, with
 a separate model that spells by the line of fifths (src/model.tests). Those scripts nest every kind
 of call, and some have mistakes planted in them. Each of their parts is compared too.
 test/large.sh runs the largest ones.
 
-Five things are checked at run time, and would stop the tool with a panic: that the
-parser put every length on the grid, that each name refers to an earlier definition, that each
-`on` refers to a declared instrument, that each motif which the piece uses was built, and that a
-note's number within a call fits in 32 bits.
+It isn't proved that the tool never panics or runs out of memory. Some things are checked at run time,
+and would stop it with a panic. Among them are that every length fits the chosen division of the beat,
+that each name refers to an earlier definition, that each `on` refers to a declared instrument, and
+that each motif which the piece uses was built.
