@@ -46,3 +46,40 @@ Each does as README.md or NOTES.md says, but could hurt a user.
   and a line of 2 million notes each took under 3 s.
 - A long list piped into `head` ends silently with 141 and no range check. README.md gives only 3 for
   a list that couldn't be written. That isn't counted as a bug.
+
+## 2027-01-06, a second review, at 998cc9a
+No new bug was found. The code hasn't changed, so the bug above still stands. At its worst, one `B3`
+doubled 20 times, as in `m1 = m0 reverse(m0)`, gets 452 MB of traces where the ticket asks for one.
+
+### More gaps, for the owner to decide
+None goes against SPEC.md, README.md or NOTES.md, but each could hurt a user.
+- **A written-out accelerando of 16 notes is refused.** `play C4:60/60 C4:60/61`, and so on up to
+  `C4:60/75`, lasts about 14 beats. It exits with 2 and "this makes the music too long to time
+  exactly", at the fifth note, though the first 15 play by themselves. That's the documented limit on
+  time, but neither the words nor the place lead to the mix of lengths that is to blame.
+- **An unplayed sketch can stop a plain piece in the same way.** A piece of 44 one-beat notes is
+  refused as too long once an unused motif after it has every length from 1/1 to 1/41.
+- **A second `--part` replaces the first, with no warning.** `--part flute --part oboe` on
+  `instrument flute C4 to C7 instrument oboe Bb3 to A6 play on(B3, flute) on(C4, oboe)` lists only the
+  oboe and exits with 0, though the flute's note is too low. A second `--range` also replaces the first.
+- **A forgotten `on` passes the check.** `instrument flute C4 to C7 play C1` exits with 0, and says
+  nothing of the flute having no notes, or of no note having been checked.
+- **A doubled slash in a length drops the rest of the line,** since it begins a comment.
+  `range C4 to C6 play C4:1//2 B3 E4` lists one C4 of a whole beat, and exits with 0.
+
+### What was tried
+- Gathering, under heavy reuse: 1,500 generated scripts of up to 12 motifs built from each other, with
+  every note unplayable (70,811 notes, 50,628 of them repeats by README.md's rule). Each trace's places,
+  part numbers and beats matched a separate model.
+- 4,500 mistakes planted in those scripts, with a later mistake as well, each kind of line end, a
+  byte-order mark and `--part`. Each was reported at its exact line and column.
+- Every interval name up to a 22nd and doubly altered, both ways, on 315 pitches, in `transpose` and in
+  `sounds`. All were spelled right, and each trace's wording of the interval gave the same notes again.
+- The exact edge of 50 million notes through every kind of call, with a mistake on either side of it,
+  and each kind of call nested 1,000 and 1,001 deep.
+- Terminals, sockets and pipes, blocking or not, with a slow reader and the tool stopped and resumed:
+  no byte was lost or out of order. Also interrupts, a limit on file size, and odd or repeated options.
+- Other large shapes: a million definitions, calls or comments, a chord of a million notes, 200,000
+  instruments with a trace each, and 2^60 rests. Each took under 5 s.
+- UTF-16, `♯`, a no-break space, and a byte-order mark in mid-script, as from joining two files. Each is
+  refused at its place, though the last two can't be seen in the message that quotes them.
