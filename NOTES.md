@@ -1,12 +1,7 @@
 # Notes
 
 ## Open questions about the spec
-- **Is a note a repeat if other transformations carried it to the same pitch?** No, for now. The ticket
-  "Trace a repeated note once" asks only for the same written note and spelled pitch. But in
-  `on(bar, flute) on(bar, oboe)` or `bar reverse(bar)`, the first note's trace lacks the second's `on`
-  or `reverse`. That would break rule 6, which the ticket doesn't name, so each keeps its own trace.
-  So do the parts of one `layer`, and two calls that read alike but stand at different places. To
-  gather those too, rule 6 and SPEC.md's "every transformation" would have to give way.
+None.
 
 ## Rules that must always hold
 1. A transposed note is spelled by both counts of the interval. D up two letters and four
@@ -17,7 +12,8 @@
 5. Every listed note outside the range that applies to it is reported, and no other note is. That is
    its instrument's range, or for a note on no instrument, `--range` or else the script's `range`.
 6. The report on an unplayable note shows the note that I wrote and every transformation that
-   carried it there, in order. That includes every `on`, even one that was overridden.
+   carried it there, in order. That includes every `on`, even one that was overridden. So a note
+   that reached its pitch through other calls isn't a repeat.
 7. A script with a mistake gives me the place of the mistake, and never a list of notes.
 8. A player's part, moved by the instrument's `sounds` in both letters and semitones, is exactly that
    instrument's rows of the full list, in order.

@@ -310,8 +310,8 @@ fn Player.complaint(self, sound: Sound) -> Text? {
   "{sound.tone.name()} at beat {in_beats(sound.from)} is {distance} {@range()}"
 }
 
-// The ticket asks for the same written note and the same spelled pitch. Rule 6 in NOTES.md adds
-// that the earlier trace has to show every transformation that this sound went through.
+// A repeat has the same written note and the same spelled pitch. By rule 6 in NOTES.md, the
+// earlier trace also has to show every transformation that this sound went through.
 fn Sound.repeats(self, earlier: Sound) -> Bool {
   @past[0].source == earlier.past[0].source
     and @tone == earlier.tone
