@@ -142,6 +142,20 @@ test "a line separator in a comment doesn't hide the notes after it" with scenar
   })
 }
 
+test "a doubled slash in a length is a mistake, and hides no notes" with scenarios {
+  with_tool(() => {
+    expect run_command("", input: "range C4 to C6 play C4:1//2 B3 E4\n")
+      == refuses("<stdin>:1:21: expected a length such as `:2` or `:3/2`, but found `:1//2`")
+  })
+}
+
+test "a comment may still touch a length, or begin with a digit" with scenarios {
+  script = "play C4:2// held, not C4:1//2\nD4:1 //2nd time\nE4//3rd\nr:1/2 F4:3/2//\n"
+  with_tool(() => {
+    expect run_script(script) == plays(["0 2 C4 60", "2 1 D4 62", "3 1 E4 64", "9/2 3/2 F4 65"])
+  })
+}
+
 test "a script can come from standard input" with scenarios {
   with_tool(() => {
     expect run_command("", input: "play A4") == plays(["0 1 A4 69"])
