@@ -201,3 +201,28 @@ test "a comment never runs on past a line break, and may hold any other characte
     expect items_or_place("{before}{character}D4\nE4") == expected
   }
 }
+
+test "a `//` is a bad length between a length's digit and another, and else begins a comment" {
+  (opening, closing) =
+    each(("play ", ""), ("play layer(r:1,", ")"), ("play r:1/2 unused=r:3\t", ""))
+  (head, length) = each(
+    ("C4", ":1"),
+    ("r", ":12"),
+    ("C[7#]-1", ":3/2"),
+    ("C4", ""),
+    ("r", ""),
+    ("m1", ""),
+    ("C4:1 ", ""),
+    ("reverse(C4:1)", ""),
+  )
+  touching = each("2", "0", "3rd", "2/3", "2//3", "", "/2", "x", "é", ":1//2", "C4:1//2")
+  later = each("", " 2 B3", "//held", ", B3", " = half")
+  start = "m1 = C4\n{opening}{head}{length}"
+  script = "{start}//{touching}{later}\nD4{closing}"
+  if length != "" and touching.get(0) is some('0'..='9') {
+    expect mistake_in(script)
+      == "2:{opening.size + 1}: expected a length such as `:2` or `:3/2`, but found `{length}//{touching}`"
+  } else {
+    expect parse(script) == parse("{start}\nD4{closing}")
+  }
+}
