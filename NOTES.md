@@ -21,6 +21,7 @@ None.
 10. The beats in the headlines and the `again` lines account for every unplayable note exactly once,
     and for no other note.
 11. Gathering repeats never changes the list, the summary or the exit code.
+12. A doubled slash between a length's digits is a mistake. It never hides notes as a comment.
 
 ## Other rules
 - A range is about the keys that can be sounded, so B#3 is inside one that starts at C4, and both

@@ -58,7 +58,11 @@ The exit code is 0 if all is well, 1 if some notes are out of range (the list st
 a mistake in the script or the command, and 3 if the list couldn't be written.
 
 ## The language
-Line breaks count as spaces, and `//` begins a comment. There are four statements:
+Line breaks count as spaces, and `//` begins a comment, as in `C4:2// held`, `C4:1 //2nd time` and
+`C4//3rd`. The one exception is a `//` with a length's digit directly before it and a digit directly
+after it, as in `C4:1//2`. That's taken for a mistyped length, and is a mistake at its note or rest.
+
+There are four statements:
 
 | Statement | Meaning |
 |-|-|

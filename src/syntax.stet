@@ -207,10 +207,11 @@ fn Parser.phrase(edit self) -> Phrase {
   Phrase { items }
 }
 
-// A phrase may take many lines, and runs until the next statement begins.
+// A phrase may take many lines, and runs until the next statement begins. None begins in
+// `C4:2//2 = half note`, whose mistake is its length.
 fn Parser.is_at_phrase_end(self) -> Bool {
   @tokens.peek().text is "" | "," | ")" | "play" | "range" | "instrument"
-    or @tokens.peek(1).text == "="
+    or (@tokens.peek(1).text == "=" and not @tokens.peek().text.contains("//"))
 }
 
 fn Parser.form(edit self, token: Token) -> Form {

@@ -55,6 +55,24 @@ fn split_lines(script: Str) -> List<Str> {
   lines
 }
 
+// Splits a line at the `//` that begins its comment. One between the digits of a length, as in
+// `C4:1//2`, is a slip for `/`. It stays in its word, for the parser to refuse.
+fn cut_comment(line: Str) -> (Str, Str?) {
+  var is_in_length = false
+  for at, byte in line.bytes {
+    if byte == ':' {
+      is_in_length = true
+    } else if word_ends.has(byte) {
+      is_in_length = false
+    } else if byte == '/' and line.get(at + 1) == '/' {
+      is_slip = is_in_length and line[at - 1].is_digit() and line.get(at + 2) is some('0'..='9')
+      if not is_slip { return (line[..at], line[at + 2..]) }
+    }
+  }
+
+  (line, none)
+}
+
 // Returns the text of a script's file, or fails at the first byte that isn't UTF-8.
 pub fn decode(bytes: [u8]) -> Str {
   claim if succeeds { result.bytes == bytes }
@@ -75,7 +93,7 @@ pub type Tokens { all: List<Token>, next: Size }
 pub fn Tokens.new(script: Str) -> Tokens {
   var all = List<Token>(), end = Place { line: 1, column: 1 }
   for index, line in split_lines(script) {
-    (code, comment) = line.cut_text("//")
+    (code, comment) = cut_comment(line)
 
     // Columns can count bytes, because the first word that isn't ASCII is already a mistake.
     var at = code.skip(0, spaces)
