@@ -331,7 +331,7 @@ fn again(repeats: [Sound]) -> Text {
   line
 }
 
-// Returns all that standard error should have.
+// Returns the traces and the summary.
 fn report(sounds: [Sound], players: [Player]) -> Text {
   var text = ""
   for at, sound in sounds {
@@ -355,6 +355,17 @@ fn report(sounds: [Sound], players: [Player]) -> Text {
   text
 }
 
+// Returns the line that should follow the report, if any.
+fn warning(sounds: [Sound], players: [Player]) -> Text {
+  unchecked = sounds.count(sound => players.all(player => player.name != sound.player))
+  if unchecked == 0 or players.all(player => player.name == "-") { return "" }
+  if unchecked == 1 {
+    return "warning: 1 note is on no instrument and was not checked\n"
+  }
+
+  "warning: {unchecked.with_commas()} notes are on no instrument and were not checked\n"
+}
+
 fn listing(sounds: [Sound], names_players: Bool) -> Text {
   var text = "start\tlength\tnote\tkey{if names_players { "\tinstrument" } else { "" }}\n"
   for sound in sounds {
@@ -369,14 +380,16 @@ fn listing(sounds: [Sound], names_players: Bool) -> Text {
 // What the tool prints when it's run with these options.
 pub data Run { options: Text, exit_code: Int, stdout: Text, stderr: Text }
 
-fn Run.of_list(options: Str, stdout: Str, stderr: Str) -> Run {
-  Run { options, exit_code: if stderr == "" { 0 } else { 1 }, stdout, stderr }
+fn Run.of_list(options: Str, stdout: Str, sounds: [Sound], players: [Player]) -> Run {
+  reported = report(sounds, players)
+  stderr = reported + warning(sounds, players)
+  Run { options, exit_code: if reported == "" { 0 } else { 1 }, stdout, stderr }
 }
 
 fn part_of(sounds: [Sound], player: Player) -> Run {
   own = sounds.filter(sound => sound.player == player.name)
   as_read = own.map(sound => Sound { ..sound, tone: sound.tone.plus(player.sounds.negated()) })
-  Run.of_list("--part {player.name}", listing(as_read, names_players: false), report(own, [player]))
+  Run.of_list("--part {player.name}", listing(as_read, names_players: false), own, [player])
 }
 
 // The runs are of the script as s.motif. The first is of the whole piece, and the rest of its
@@ -386,10 +399,10 @@ pub data Prediction { script: Text, runs: List<Run> }
 pub type Definitions = Int where 0 <= it <= 12
 
 // The `play`, the `range` and the instruments may stand anywhere among the definitions. A third of
-// the scripts have no instruments.
+// the scripts have no instruments, and a third have no `range`.
 pub fn predict(seed: u32, definitions: Definitions, mistake_odds: F64 = 0) -> Prediction {
   var composer = Composer { rng: random.new(seed), mistake_odds }, played = Music {}
-  general = composer.player("-")
+  general: Player? = if composer.rng.below(3) == 0 { none } else { composer.player("-") }
   most_instruments = if composer.rng.below(3) == 0 { 0 } else { instrument_names.size }
   range_at = composer.rng.between(0, definitions)
   play_at = if composer.rng.chance(0.7) {
@@ -403,7 +416,7 @@ pub fn predict(seed: u32, definitions: Definitions, mistake_odds: F64 = 0) -> Pr
       composer.declare()
     }
 
-    if at == range_at { composer.write_all("range {general.ends()}") }
+    if at == range_at and general is some(range) { composer.write_all("range {range.ends()}") }
     if at == play_at { played = composer.statement("play") }
     if at < definitions { composer.motifs.push(composer.statement("m{at}")) }
   }
@@ -417,12 +430,13 @@ pub fn predict(seed: u32, definitions: Definitions, mistake_odds: F64 = 0) -> Pr
 
   sounds = played.sounds.sorted_by(sound => (sound.from, sound.tone.semitones()))
   stdout = listing(sounds, names_players: instruments.size > 0)
-  whole = Run.of_list("", stdout, report(sounds, instruments + [general]))
+  players = if general is some(range) { instruments + [range] } else { instruments }
+  whole = Run.of_list("", stdout, sounds, players)
   Prediction { script, runs: [whole] + instruments.map(player => part_of(sounds, player)) }
 }
 
 // Every run of the tests tries these, besides generated ones.
-pub fn samples() -> List<Prediction> { List.filled_by(250, seed => predict(u32(seed), seed % 13)) }
+pub fn samples() -> List<Prediction> { List.filled_by(375, seed => predict(u32(seed), seed % 13)) }
 
 test "the samples and their traces use the whole language" {
   predictions = samples()
@@ -449,6 +463,9 @@ test "the samples and their traces use the whole language" {
     "outside the range",
     "again at beat ",
     "again at beats ",
+    "was not checked",
+    "were not checked",
+    "\nwarning: ",
   ]
   for words in traced { expect runs.any(run => run.stderr.contains(words)) }
   expect predictions.any(each => each.runs[0].stderr == "")
