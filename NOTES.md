@@ -22,6 +22,8 @@ None.
     and for no other note.
 11. Gathering repeats never changes the list, the summary or the exit code.
 12. A doubled slash between a length's digits is a mistake. It never hides notes as a comment.
+13. Each warning appears just when README.md says, and its count is exact.
+14. A warning never changes the list, the traces, the summary or the exit code.
 
 ## Other rules
 - A range is about the keys that can be sounded, so B#3 is inside one that starts at C4, and both
@@ -46,6 +48,7 @@ None.
 - Parts that sound the same key at the same time each keep their note, in the order of the parts.
 - A mistake after the `play` is reported ahead of a pitch that a player can't read.
 - If the list can't be written, or its reader goes away as `head` does, the range isn't checked.
+- A count of notes has commas, as in 1,024, in a warning as in the summary.
 - Rests aren't listed, so a piece of only rests prints just the heading.
 - A trace gives an interval by its name, however the script wrote it, or by its counts if it is
   more than once augmented or diminished.

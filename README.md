@@ -129,6 +129,7 @@ and then one for notes on no instrument. Each line counts only its own notes.
       examples/duo.motif:7:6   in play   B3   layered as part 2
 
     1 of 2 notes is outside the flute range C4 to C7
+    warning: 1 note is on no instrument and was not checked
 
 A script's notes and ranges are always at sounding pitch, and `sounds` leads from what the player
 reads to what is heard. `--part clarinet` lists only that instrument's notes, at their times in the
@@ -141,6 +142,15 @@ whole piece, as its player reads them:
 Only those notes are checked, and their traces stay at sounding pitch. A name that isn't declared
 exits with 2 and no list. A pitch to be read that has too many octaves or accidentals is a mistake at
 the `play`.
+
+## Warnings
+A warning is the last line on standard error, directly after any summary, and doesn't change the exit
+code. There's none if the script is refused or the list can't be written.
+
+If a script declares any instrument, and some listed notes have no range that applies to them, they are
+counted, repeats included. Give them to an instrument with `on`, or give the script a `range`.
+
+    warning: 3 notes are on no instrument and were not checked
 
 ## What's proved, and what's tested
 Most of the proofs begin once a script has been read. These hold for every run that finishes:

@@ -17,6 +17,7 @@ import ./repeats
 import ./syntax { Script }
 import ./tokens
 import ./tracing
+import ./warnings
 
 // Runs a motif script, or standard input if none is named, and prints a timed list of its notes.
 data Options {
@@ -112,6 +113,10 @@ fn check_range(notes: [Note], ranges: Ranges, script: Script, file_name: Str) ->
 
   io.print_error(tracing.summary(unplayable, notes, ranges))
   exit_unplayable
+}
+
+fn warn(notes: [Note], ranges: Ranges) {
+  if warnings.find(notes, ranges) is some(warning) { io.print_error(warning.line()) }
 }
 
 // Lists and checks one instrument's share of `listed`, which is the full list.
@@ -220,7 +225,9 @@ fn run(file_name: Str, text: Str, other_range: Range?, part_name: Str?) -> u8 {
 
   print_notes(notes, script.grid, script.instruments) catch e { return report_lost_output(e) }
   ranges = Ranges { instruments: script.instruments, general: other_range else script.range }
-  check_range(notes, ranges, script, file_name)
+  code = check_range(notes, ranges, script, file_name)
+  warn(notes, ranges)
+  code
 }
 
 fn main() -> u8 {

@@ -341,6 +341,8 @@ const flute = "instrument flute C4 to C7\n"
 const viola = "instrument viola C3 to E6\n"
 const cello = "instrument cello C2 to A5\n"
 
+const one_unchecked = "warning: 1 note is on no instrument and was not checked\n"
+
 test "the list says who plays each note, in the same order as ever" with scenarios {
   script = """
     {flute}{cello}theme = D5 E5:1/2 F#5:1/2
@@ -356,8 +358,9 @@ test "the list says who plays each note, in the same order as ever" with scenari
     "5/2 1/2 F#3 54 cello",
   ])
   with_tool(() => {
-    expect run_script(script) == CommandResult { stdout }
-    expect run_script("play C4 {flute}") == CommandResult { stdout: scored(["0 1 C4 60 -"]) }
+    expect run_script(script) == CommandResult { stdout, stderr: one_unchecked }
+    expect run_script("play C4 {flute}")
+      == CommandResult { stdout: scored(["0 1 C4 60 -"]), stderr: one_unchecked }
   })
 }
 
@@ -534,6 +537,7 @@ test "the README's duo has a clarinet part, and one note that is too low for the
       duo:7:6   in play   B3   layered as part 2
 
     1 of 2 notes is outside the flute range C4 to C7
+    warning: 1 note is on no instrument and was not checked
 
     """
   with_tool(() => {
@@ -697,8 +701,6 @@ test "gathering hides no transformation, even one that ends at the same pitch" w
     """
   with_tool(() => expect run_script(script).stderr == stderr)
 }
-
-const one_unchecked = "warning: 1 note is on no instrument and was not checked\n"
 
 test "a forgotten `on` gets a warning, which counts repeats and follows the summary"
     with scenarios {

@@ -1,0 +1,19 @@
+// Says when the range check covered less than the composer would take it to.
+import ./instrument { Ranges }
+import ./motif { Note }
+
+pub type Warning = unchecked(notes: Int)
+
+pub fn find(listed: [Note], ranges: Ranges) -> Warning? {
+  if ranges.instruments.is_empty() { return none }
+  unchecked = listed.count(note => ranges.for_note(note) is none)
+  if unchecked > 0 { :unchecked(unchecked) } else { none }
+}
+
+pub fn Warning.line(self) -> Text {
+  match self {
+    :unchecked(1) => "warning: 1 note is on no instrument and was not checked"
+    :unchecked(notes) =>
+      "warning: {notes.with_commas()} notes are on no instrument and were not checked"
+  }
+}
