@@ -723,3 +723,26 @@ test "a forgotten `on` gets a warning, which counts repeats and follows the summ
       == "warning: 1,024 notes are on no instrument and were not checked\n"
   })
 }
+
+test "a second --part is refused, so it can't hide the first one's notes" with scenarios {
+  script = "{flute}instrument oboe Bb3 to A6 play on(B3, flute) on(C4, oboe)\n"
+  with_tool(() => {
+    expect run_script(script, "--part flute --part oboe")
+      == refuses("motif: --part was given more than once")
+  })
+}
+
+test "either option is refused the second time, in any form and with any value" with scenarios {
+  (name, value, different, other_option) = each(
+    ("--part", "flute", "viola", "--range C4..C5"),
+    ("--range", "C4..C5", "C3..C6", "--part flute"),
+  )
+  first = "{name}{each(" ", "=")}{value}"
+  second = "{name}{each(" ", "=")}{each(value, different, "nonsense")}"
+  with_tool(() => {
+    write_file("s", "{flute}{viola}play C4")
+    for command in ["{first} {second} s", "{first} {other_option} s {second} {second}"] {
+      expect run_command(command) == refuses("motif: {name} was given more than once")
+    }
+  })
+}
