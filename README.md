@@ -9,6 +9,8 @@ of notes, spells each one correctly, and traces any that its instrument can't pl
     tmp/main --range G3..A7 examples/canon.motif
     tmp/main --part clarinet examples/duo.motif
 
+Each option may be given only once.
+
 ## An example
 This is examples/canon.motif:
 

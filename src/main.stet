@@ -63,6 +63,11 @@ fn print_part(readings: [Reading], grid: Grid) {
   })
 }
 
+fn report_command(error: cli.Error) -> u8 {
+  if error.reason is not :repeated { return cli.report(error) }
+  io.report(exit_bad_input, "motif: {error.name} was given more than once")
+}
+
 fn report_lost_output(error: io.Error) -> u8 {
   io.report(exit_lost_output, "motif: the list is incomplete: {error}")
 }
@@ -250,7 +255,7 @@ fn main() -> u8 {
 
   claim every run(_, _, _, _) returned code { result == code }
 
-  options = cli.read<Options>("motif") catch e { return cli.report(e) }
+  options = cli.read<Options>("motif", reject_repeats: true) catch e { return report_command(e) }
   file_name = if options.script is some(file) { "{file.text()}" } else { "<stdin>" }
   bytes = io.reader_or_stdin(options.script?.path()).read_all() catch e {
     return io.report(exit_bad_input, "motif: {e}")
