@@ -343,6 +343,9 @@ const cello = "instrument cello C2 to A5\n"
 
 const one_unchecked = "warning: 1 note is on no instrument and was not checked\n"
 
+const unused_range =
+  "warning: --range checked no notes, as it applies only to notes on no instrument\n"
+
 test "the list says who plays each note, in the same order as ever" with scenarios {
   script = """
     {flute}{cello}theme = D5 E5:1/2 F#5:1/2
@@ -744,5 +747,16 @@ test "either option is refused the second time, in any form and with any value" 
     for command in ["{first} {second} s", "{first} {other_option} s {second} {second}"] {
       expect run_command(command) == refuses("motif: {name} was given more than once")
     }
+  })
+}
+
+test "a --range that applies to no listed note gets a warning" with scenarios {
+  with_tool(() => {
+    expect run_script("{flute}play on(C6, flute)", "--range C4..C5")
+      == CommandResult { stdout: scored(["0 1 C6 84 flute"]), stderr: unused_range }
+    expect run_script("{flute}play on(C6, flute) D4", "--range C4..C5 --part flute")
+      == CommandResult { stdout: listed(["0 1 C6 84"]), stderr: unused_range }
+    expect run_script("unplayed = C4 play r", "--range C4..C5")
+      == CommandResult { stdout: listed([]), stderr: unused_range }
   })
 }
