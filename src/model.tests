@@ -55,7 +55,7 @@ data Event { source: Source, note: Text, words: Text }
 // `player` is an instrument's name, or "-" for none.
 data Sound { from: Int, to: Int, tone: Tone, past: List<Event>, player: Text = "-" }
 
-// An instrument, or under the name "-", the script's `range`.
+// An instrument, or under the name "-", the script's `range` or --range.
 data Player { name: Text, lowest: Tone, highest: Tone, sounds: Tone }
 
 data Music { sounds: List<Sound> = [], length: Int = 0 }
@@ -356,7 +356,11 @@ fn report(sounds: [Sound], players: [Player]) -> Text {
 }
 
 // Returns the line that should follow the report, if any.
-fn warning(sounds: [Sound], players: [Player]) -> Text {
+fn warning(options: Str, sounds: [Sound], players: [Player]) -> Text {
+  if options.contains("--range") and sounds.all(sound => sound.player != "-") {
+    return "warning: --range checked no notes, as it applies only to notes on no instrument\n"
+  }
+
   unchecked = sounds.count(sound => players.all(player => player.name != sound.player))
   if unchecked == 0 or players.all(player => player.name == "-") { return "" }
   if unchecked == 1 {
@@ -382,18 +386,20 @@ pub data Run { options: Text, exit_code: Int, stdout: Text, stderr: Text }
 
 fn Run.of_list(options: Str, stdout: Str, sounds: [Sound], players: [Player]) -> Run {
   reported = report(sounds, players)
-  stderr = reported + warning(sounds, players)
+  stderr = reported + warning(options, sounds, players)
   Run { options, exit_code: if reported == "" { 0 } else { 1 }, stdout, stderr }
 }
 
-fn part_of(sounds: [Sound], player: Player) -> Run {
+fn part_of(sounds: [Sound], player: Player, other_options: Str = "") -> Run {
   own = sounds.filter(sound => sound.player == player.name)
   as_read = own.map(sound => Sound { ..sound, tone: sound.tone.plus(player.sounds.negated()) })
-  Run.of_list("--part {player.name}", listing(as_read, names_players: false), own, [player])
+  Run.of_list("--part {player.name} {other_options}", listing(as_read, names_players: false), own, [
+    player,
+  ])
 }
 
-// The runs are of the script as s.motif. The first is of the whole piece, and the rest of its
-// parts.
+// The runs are of the script as s.motif. The first is of the whole piece, and the next of its
+// parts. Then they all come again with --range.
 pub data Prediction { script: Text, runs: List<Run> }
 
 pub type Definitions = Int where 0 <= it <= 12
@@ -423,7 +429,7 @@ pub fn predict(seed: u32, definitions: Definitions, mistake_odds: F64 = 0) -> Pr
 
   (script, instruments) = (composer.script, composer.instruments)
   if composer.first_mistake is some(stderr) {
-    options: List<Text> = ["", "--part viola"]
+    options: List<Text> = ["", "--part viola", "--range C4..C5"]
     runs = options.map(each => Run { options: each, exit_code: 2, stdout: "", stderr })
     return Prediction { script, runs }
   }
@@ -432,7 +438,13 @@ pub fn predict(seed: u32, definitions: Definitions, mistake_odds: F64 = 0) -> Pr
   stdout = listing(sounds, names_players: instruments.size > 0)
   players = if general is some(range) { instruments + [range] } else { instruments }
   whole = Run.of_list("", stdout, sounds, players)
-  Prediction { script, runs: [whole] + instruments.map(player => part_of(sounds, player)) }
+  var runs = [whole] + instruments.map(player => part_of(sounds, player))
+
+  given = composer.player("-")
+  option = "--range '{given.lowest.name()}..{given.highest.name()}'"
+  runs.push(Run.of_list(option, stdout, sounds, instruments + [given]))
+  for player in instruments { runs.push(part_of(sounds, player, option)) }
+  Prediction { script, runs }
 }
 
 // Every run of the tests tries these, besides generated ones.
@@ -465,7 +477,8 @@ test "the samples and their traces use the whole language" {
     "again at beats ",
     "was not checked",
     "were not checked",
-    "\nwarning: ",
+    "\nwarning: 1 ",
+    "\nwarning: --range",
   ]
   for words in traced { expect runs.any(run => run.stderr.contains(words)) }
   expect predictions.any(each => each.runs[0].stderr == "")
