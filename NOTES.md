@@ -43,7 +43,7 @@ None.
   motif or an instrument. Any other word can, even `sounds` or `letters`.
 - An instrument that has no notes, or is declared after the `play`, still gives the list its fifth
   column, and still has a part.
-- With `--part`, neither `range` nor `--range` has any effect, and only that part's pitches have to
+- With `--part`, neither `range` nor `--range` checks any note, and only that part's pitches have to
   be within the limits as they are read.
 - Parts that sound the same key at the same time each keep their note, in the order of the parts.
 - A mistake after the `play` is reported ahead of a pitch that a player can't read.

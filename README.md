@@ -154,6 +154,11 @@ counted, repeats included. Give them to an instrument with `on`, or give the scr
 
     warning: 3 notes are on no instrument and were not checked
 
+An instrument's own range always wins over `--range`. So with `--part`, or whenever else it applies to
+no listed note, `--range` gets this:
+
+    warning: --range checked no notes, as it applies only to notes on no instrument
+
 ## What's proved, and what's tested
 Most of the proofs begin once a script has been read. These hold for every run that finishes:
 - **The piece is what the script means,** as src/meaning.stet defines it. Each item applies its own

@@ -120,12 +120,20 @@ fn check_range(notes: [Note], ranges: Ranges, script: Script, file_name: Str) ->
   exit_unplayable
 }
 
-fn warn(notes: [Note], ranges: Ranges) {
-  if warnings.find(notes, ranges) is some(warning) { io.print_error(warning.line()) }
+fn warn(notes: [Note], ranges: Ranges, has_range_option: Bool) {
+  if warnings.find(notes, ranges, has_range_option) is some(warning) {
+    io.print_error(warning.line())
+  }
 }
 
 // Lists and checks one instrument's share of `listed`, which is the full list.
-fn run_part(name: Str, listed: [Note], script: Script, file_name: Str) -> u8 {
+fn run_part(
+  name: Str,
+  listed: [Note],
+  script: Script,
+  file_name: Str,
+  has_range_option: Bool,
+) -> u8 {
   claim report_unknown_part called == script.instruments.all(each => each.name != name)
   claim before player.extract(from, instrument, of) {
     identical(from, listed)
@@ -153,12 +161,10 @@ fn run_part(name: Str, listed: [Note], script: Script, file_name: Str) -> u8 {
   }
 
   print_part(part.readings, script.grid) catch e { return report_lost_output(e) }
-  check_range(
-    part.notes,
-    Ranges { instruments: script.instruments, general: none },
-    script,
-    file_name,
-  )
+  ranges = Ranges { instruments: script.instruments, general: none }
+  code = check_range(part.notes, ranges, script, file_name)
+  warn(part.notes, ranges, has_range_option)
+  code
 }
 
 fn run(file_name: Str, text: Str, other_range: Range?, part_name: Str?) -> u8 {
@@ -177,7 +183,7 @@ fn run(file_name: Str, text: Str, other_range: Range?, part_name: Str?) -> u8 {
   }
 
   // A part is taken from that same list, and is printed in its place.
-  claim before run_part(name, notes, of, _) {
+  claim before run_part(name, notes, of, _, _) {
     part_name == name
       and last syntax.parse(parsed) returned script
       and parsed == text
@@ -226,12 +232,15 @@ fn run(file_name: Str, text: Str, other_range: Range?, part_name: Str?) -> u8 {
 
   piece = evaluate.piece(script) catch mistake { return report_mistake(file_name, mistake) }
   notes = listing.in_playing_order(piece)
-  if part_name is some(name) { return run_part(name, notes, script, file_name) }
+  has_range_option = other_range is not none
+  if part_name is some(name) {
+    return run_part(name, notes, script, file_name, has_range_option)
+  }
 
   print_notes(notes, script.grid, script.instruments) catch e { return report_lost_output(e) }
   ranges = Ranges { instruments: script.instruments, general: other_range else script.range }
   code = check_range(notes, ranges, script, file_name)
-  warn(notes, ranges)
+  warn(notes, ranges, has_range_option)
   code
 }
 

@@ -476,10 +476,11 @@ test "only a part's own notes are checked, and at sounding pitch" with scenarios
     1 of 3 notes is outside the horn range B1 to F5
 
     """
-  options = each("--part horn", "--part horn --range C0..C1")
-  with_tool(
-    () => expect run_script(script, options) == CommandResult { exit_code: 1, stdout, stderr }
-  )
+  (options, warning) = each(("--part horn", ""), ("--part horn --range C0..C1", unused_range))
+  with_tool(() => {
+    expect run_script(script, options)
+      == CommandResult { exit_code: 1, stdout, stderr: stderr + warning }
+  })
 }
 
 test "a part that isn't declared is refused, unless the script has a mistake" with scenarios {

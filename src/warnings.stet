@@ -2,9 +2,10 @@
 import ./instrument { Ranges }
 import ./motif { Note }
 
-pub type Warning = unchecked(notes: Int)
+pub type Warning = unchecked(notes: Int) | unused_range
 
-pub fn find(listed: [Note], ranges: Ranges) -> Warning? {
+pub fn find(listed: [Note], ranges: Ranges, has_range_option: Bool) -> Warning? {
+  if has_range_option and listed.all(note => note.instrument() is not none) { return :unused_range }
   if ranges.instruments.is_empty() { return none }
   unchecked = listed.count(note => ranges.for_note(note) is none)
   if unchecked > 0 { :unchecked(unchecked) } else { none }
@@ -15,5 +16,7 @@ pub fn Warning.line(self) -> Text {
     :unchecked(1) => "warning: 1 note is on no instrument and was not checked"
     :unchecked(notes) =>
       "warning: {notes.with_commas()} notes are on no instrument and were not checked"
+    :unused_range =>
+      "warning: --range checked no notes, as it applies only to notes on no instrument"
   }
 }

@@ -36,4 +36,13 @@ if [ -w /dev/full ]; then
   echo 'instrument flute C4 to C7' >> in
   expect_exit 3 sh -c '"$PROGRAM" --part flute in > /dev/full'
   expect_text err 'the list is incomplete'
+
+  # Nor does it get the warning that a written one would.
+  for options in '' '--part flute --range C4..C5'; do
+    expect_exit 0 "$PROGRAM" $options in
+    expect_text err 'warning: '
+    expect_exit 3 sh -c '"$PROGRAM" "$@" in > /dev/full' sh $options
+    expect_text err 'the list is incomplete'
+    test "$(wc -l < err)" -eq 1
+  done
 fi
