@@ -175,6 +175,20 @@ test "a mistake gives its place and no notes, even in a motif that isn't played"
   })
 }
 
+test "music that is too long for a divided beat points to the lengths, played or not"
+    with scenarios {
+  accelerando = List.filled_by(16, at => "C4:60/{60 + at}").join(" ")
+  sketch = "sketch = C4:1/1000000000000000000 r:1/3 C4:1/6"
+  with_tool(() => {
+    expect run_command("", input: "play {accelerando}\n") == refuses(
+      "<stdin>:1:42: this makes the music too long to time exactly, as the lengths up to 1:141 divide the beat into 2282292699402796080 parts"
+    )
+    expect run_command("", input: "play C4 D4 E4 F4\n{sketch}\n") == refuses(
+      "<stdin>:1:15: this makes the music too long to time exactly, as the lengths up to 2:35 divide the beat into 3000000000000000000 parts"
+    )
+  })
+}
+
 test "music that is too long is reported before an undefined name on a later line" with scenarios {
   with_tool(() => {
     expect run_script("play C4:9223372036854775807 D4\nx = y")
