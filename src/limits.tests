@@ -16,6 +16,46 @@ test "a `play` is checked before the definitions that follow it" {
   expect verdict("x = r:9223372036854775807 r\nplay r:9223372036854775807 r") == "1:27: {too_long}"
 }
 
+type Small = Int where 1 <= it <= 12
+
+// Tries each division of the beat in turn, until every length is a whole number of its parts.
+fn fewest_parts(lengths: [(Small, Small)]) -> Int {
+  var parts = 1
+  while lengths.any(((top, bottom)) => top * parts % bottom != 0) { parts += 1 }
+  parts
+}
+
+test "music that is too long gives any division of the beat, and the length that completed it" (
+  lengths: List<(Small, Small)>,
+) {
+  parts = fewest_parts(lengths)
+  var needed = 0
+  while fewest_parts(lengths[..needed]) < parts { needed += 1 }
+  reason = ", as the lengths up to {needed + 1}:1 divide the beat into {parts} parts"
+
+  // The lengths have a line each from the second, and are played or not. A mistake may follow.
+  head = each("C4", "r")
+  written = lengths.map(((top, bottom)) => "\n{head}:{top}/{bottom}").join("")
+  excess = "r:9223372036854775807 r"
+  script = each(
+    "play r {written} reverse({excess})",
+    "play {excess} unused = layer(r, r {written})",
+    "play {excess} {written} y r:1/13",
+    "play {excess} {written} r:1//2 r:1/13",
+    "play r {written} {doubled(63)}",
+  )
+  expect verdict(script).ends_with(if parts == 1 { too_long } else { too_long + reason })
+}
+
+test "a length that is refused as too fine isn't the one that divided the beat" {
+  expect verdict("play r:1/4611686018427387904 r:2 r:1/3")
+    == "1:30: {too_long}, as the lengths up to 1:6 divide the beat into 4611686018427387904 parts"
+}
+
+test "a divided beat isn't blamed for a pitch" {
+  expect verdict("play transpose(B2147483647:1/2, up m2)") == "1:6: {too_far}"
+}
+
 test "a layer is as long as its longest part" {
   expect verdict("play layer(r:9223372036854775806, r:9223372036854775806, r) r") == "fits"
   expect verdict("play layer(r, r:9223372036854775807, r) r") == "1:41: {too_long}"
