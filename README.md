@@ -95,6 +95,12 @@ on the smallest division of the beat that the script needs, and calls nest 1,000
 50 million notes to build, where a note counts once in the `play`, once in each motif that the `play`
 uses, and once for each call around it there. Going past one of those limits is reported as a mistake.
 
+Many different lengths can divide the beat so finely that even a few beats are too long to time. So if
+the beat is divided at all, that mistake gives the division, and the place of the last note or rest that
+made it finer, played or not. This is for `play C4:60/60 C4:60/61`, and so on to `C4:60/75`:
+
+    <stdin>:1:42: this makes the music too long to time exactly, as the lengths up to 1:141 divide the beat into 2282292699402796080 parts
+
 A motif that isn't played is checked but never built. Those that are played are each held whole in
 memory. A piece of a million notes that is made by doubling takes about a second and 300 MB. One that
 grows a bar at a time, as in `m2 = m1 bar`, costs far more: 5,000 bars of four notes reach the limit,

@@ -4,11 +4,11 @@ import ./beats { Beats, Grid }
 import ./meaning { Context, context_at, first_excess }
 import ./motif { Overflow, Ticks }
 import ./outline { Outline, most_notes }
-import ./place { Mistake }
+import ./place { Mistake, Place }
 import ./syntax { Item, Phrase, Script, Stopped }
 
 // `defined` has an outline for each of the definitions so far.
-type Survey { grid: Grid, defined: List<Outline> }
+type Survey { grid: Grid, divided_at: Place?, defined: List<Outline> }
 
 spec fn Survey.agrees_with(self, context: Context) -> Bool {
   @grid == context.grid
@@ -30,7 +30,7 @@ pub fn check(script: Script) {
         and first_excess(script, script.play + 1) is none)
   }
 
-  var survey = Survey { grid: script.grid, defined: [] }
+  var survey = Survey { grid: script.grid, divided_at: script.divided_at, defined: [] }
   for at, definition in script.definitions {
     invariant survey.agrees_with(context_at(script, at)) and first_excess(script, at) is none
     invariant at <= script.play or meaning.piece(script).sounds.size <= most_notes
@@ -79,7 +79,7 @@ fn Survey.phrase(self, phrase: Phrase, context: ProofOnly<Context>) -> Outline {
 
     proof context.excess_in_items_stays(phrase, at + 1, phrase.items.size)
     whole = whole.then(@item(item, context)) catch Overflow(overflow) {
-      fail item.place.mistake(explain(overflow))
+      fail item.place.mistake(@explain(overflow))
     }
   }
 
@@ -119,7 +119,13 @@ fn Survey.item(self, item: Item, context: ProofOnly<Context>) -> Outline {
 
 fn Survey.ticks(self, length: Beats) -> Ticks { @grid.ticks(length) else fail Overflow.time }
 
-table explain(overflow: Overflow) -> Str {
-  :time  => "this makes the music too long to time exactly"
-  :pitch => "this gives a note too many octaves, sharps or flats to count"
+fn Survey.explain(self, overflow: Overflow) -> Text {
+  match overflow {
+    :time => {
+      too_long = "this makes the music too long to time exactly"
+      place = @divided_at else return too_long
+      "{too_long}, as the lengths up to {place.text()} divide the beat into {@grid.ticks_per_beat} parts"
+    }
+    :pitch => "this gives a note too many octaves, sharps or flats to count"
+  }
 }

@@ -170,8 +170,9 @@ test "a mistake gives its place and no notes, even in a motif that isn't played"
       == refuses("s.motif:2:9: no motif named `tune` is defined before this point")
     expect run_script("play C4:9223372036854775807 D4")
       == refuses("s.motif:1:29: this makes the music too long to time exactly")
-    expect run_script("play C4:9223372036854775807 D4:1/2")
-      == refuses("s.motif:1:6: this makes the music too long to time exactly")
+    expect run_script("play C4:9223372036854775807 D4:1/2") == refuses(
+      "s.motif:1:6: this makes the music too long to time exactly, as the lengths up to 1:29 divide the beat into 2 parts"
+    )
   })
 }
 

@@ -8,13 +8,15 @@ import ./tokens { Token, Tokens }
 
 // The definitions are in the order that they were written, and `play` says which of them is the
 // `play` statement. Each only uses the ones before it. Every length in the script falls on the
-// grid. The instruments are in the order that they were declared.
+// grid, and `divided_at` is the last note or rest that made it finer, or none if the beat isn't
+// divided. The instruments are in the order that they were declared.
 pub data Script {
   definitions: List<Definition>,
   play: Size,
   instruments: List<Instrument>,
   range: Range?,
   grid: Grid,
+  divided_at: Place?,
 } where play < definitions.size
 
 // Returns the name of the definition that a note or a transformation is written in, or "play".
@@ -85,6 +87,7 @@ type Parser {
   instruments: List<Instrument> = [],
   instrument_by_name: Map<Text, Size> = Map(),
   grid: Grid = Grid {},
+  divided_at: Place? = none,
   depth: Size = 0,
 }
 
@@ -101,6 +104,7 @@ pub fn parse(text: Str) -> Script {
     instruments: take parser.instruments,
     range: parser.range,
     grid: parser.grid,
+    divided_at: parser.divided_at,
   }
 
   if parser.first_mistake is some(mistake) { fail Stopped { mistake, so_far: script } }
@@ -354,7 +358,8 @@ fn Parser.length(edit self, written: Str?, place: Place) -> Beats {
   text = written else return beats.one_beat
   length = Beats.parse(text)
     else fail place.mistake("expected a length such as `:2` or `:3/2`, but found `:{text}`")
-  @grid = @grid.refined(length)
+  grid = @grid.refined(length)
     else fail place.mistake("with this length, the beat is divided too finely to count exactly")
+  if grid != @grid { (@grid, @divided_at) = (grid, place) }
   length
 }
