@@ -192,6 +192,9 @@ Most of the proofs begin once a script has been read. These hold for every run t
 - **The range check** is run on the listed notes, at sounding pitch, once the whole list has been
   written. A note goes by its instrument's range, or if it has none, by `--range` or else the script's
   range. The exit code is then 1 if any note is outside, and 0 if none is.
+- **Warnings.** Each is given just when its rule says, and for the exact number of unchecked notes. It
+  comes once, after the list has been written and checked, and leaves the exit code as the check set it.
+  So if a script has instruments and its list gets no warning, every listed note was checked.
 - **Repeats.** Each note outside its range is assigned to exactly one trace on standard error, and no
   other note is. Notes that share a trace have the same spelled pitch and instrument. Traces go in the
   order of their first notes in the list.
@@ -205,18 +208,19 @@ These are only tested:
 - That a script within the limits gets its list. The proofs would allow any script to be refused at its
   `play` as too large, since they don't cover counting the notes that it takes to build.
 - Reading the command line and the script: which notes, lengths, intervals, names, ranges and places
-  the text stands for, and which texts are refused. That includes which is reported first, a mistake
-  in reading or going past a limit.
+  the text stands for, and which texts are refused. That includes a doubled slash, a repeated option,
+  and which is reported first, a mistake in reading or going past a limit.
 - That two notes share a trace just when they came from the same written note through the same calls.
 - All that a trace prints: that it shows the note's whole history, its places, names, pitches and
   intervals, how far outside the note is, and the beats in its headline and its `again` line.
 - The summary after the traces: its lines, their order and the counts that they show.
-- The words of the heading and the mistakes, and that a mistake reaches standard error with its place.
+- The words of the heading, the warnings and the mistakes, with the numbers in them and the place of
+  the length that divided the beat, and that a mistake reaches standard error with its place.
 
 Besides examples and damaged scripts, whole runs on generated scripts are compared, byte for byte, with
 a separate model that spells by the line of fifths (src/model.tests). Those scripts nest every kind
-of call, and some have mistakes planted in them. Each of their parts is compared too.
-test/large.sh runs the largest ones.
+of call, and some have mistakes planted in them. Each of their parts is compared too, and every run
+is made with and without `--range`. test/large.sh runs the largest ones.
 
 It isn't proved that the tool never panics or runs out of memory. Some things are checked at run time,
 and would stop it with a panic. Among them are that every length fits the chosen division of the beat,

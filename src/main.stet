@@ -121,6 +121,12 @@ fn check_range(notes: [Note], ranges: Ranges, script: Script, file_name: Str) ->
 }
 
 fn warn(notes: [Note], ranges: Ranges, has_range_option: Bool) {
+  claim if warnings.find(notes, ranges, has_range_option) is some(warning) {
+    io.print_error.calls.size == 1 and io.print_error(warning.line()) called
+  } else {
+    io.print_error never called
+  }
+
   if warnings.find(notes, ranges, has_range_option) is some(warning) {
     io.print_error(warning.line())
   }
@@ -225,6 +231,18 @@ fn run(file_name: Str, text: Str, other_range: Range?, part_name: Str?) -> u8 {
   // The check is never skipped, and its answer is the exit code.
   claim (print_notes never returned _ and print_part never returned _) or check_range called
   claim every check_range(_, _, _, _) returned code { result == code }
+
+  // Just the lists that were written may get a warning. It's about the check that has just ended,
+  // and nothing follows it.
+  claim warn.calls.size == if result <= 1 { 1 } else { 0 }
+  claim before warn(notes, ranges, is_range_given) {
+    is_range_given == (other_range is not none)
+      and last check_range(checked, against, _, _) returned _
+      and identical(notes, checked)
+      and identical(ranges, against)
+  }
+
+  claim after warn(_, _, _) returned _ { io.print_error never called and io.report never called }
 
   script = syntax.parse(text) catch stopped {
     return report_mistake(file_name, limits.first_mistake(stopped))
