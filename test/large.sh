@@ -107,3 +107,20 @@ code=0
 test "$code" -eq 1
 test "$(grep -c '^B3 at beat' err)" -eq 1000000
 test "$(wc -l < err)" -eq 3000001
+
+# A warning counts each of 2^20 unchecked notes, and --range is found to miss as many.
+{ cat huge.motif; echo 'instrument flute C4 to C7 play m20'; } | "$PROGRAM" > out 2> err
+test "$(cat err)" = 'warning: 1,048,576 notes are on no instrument and were not checked'
+{ cat huge.motif; echo 'instrument flute C4 to C7 play on(m20, flute)'; } |
+  "$PROGRAM" --range C1..C2 > out 2> err
+test "$(cat err)" = 'warning: --range checked no notes, as it applies only to notes on no instrument'
+
+# One length has a million doubled slashes, and none may take a look back to its colon.
+awk 'BEGIN {
+  printf "play C4:1"
+  for (i = 0; i < 1000000; i++) printf "//2"
+}' > slashes.motif
+code=0
+"$PROGRAM" slashes.motif > out 2> err || code=$?
+test "$code" -eq 2
+grep -q '^slashes.motif:1:6: expected a length' err
