@@ -58,6 +58,8 @@ fn split_lines(script: Str) -> List<Str> {
 // Splits a line at the `//` that begins its comment. One between the digits of a length, as in
 // `C4:1//2`, is a slip for `/`. It stays in its word, for the parser to refuse.
 fn cut_comment(line: Str) -> (Str, Str?) {
+  if not line.contains("//") { return (line, none) }
+
   var is_in_length = false
   for at, byte in line.bytes {
     if byte == ':' {
