@@ -46,6 +46,8 @@ None.
 - With `--part`, neither `range` nor `--range` checks any note, and only that part's pitches have to
   be within the limits as they are read.
 - Parts that sound the same key at the same time each keep their note, in the order of the parts.
+- For repeats, two calls that read alike but stand at different places count as other calls, and so do
+  the parts of one `layer`.
 - A mistake after the `play` is reported ahead of a pitch that a player can't read.
 - If the list can't be written, or its reader goes away as `head` does, the range isn't checked.
 - A count of notes has commas, as in 1,024, in a warning as in the summary.
