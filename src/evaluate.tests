@@ -1,3 +1,4 @@
+import ./helpers { flute }
 import ./model { Definitions }
 import ./motif { Note }
 import ./syntax
@@ -44,6 +45,6 @@ test "routes match histories for every three ways to reuse motifs, one inside an
   b = each(reuses).replace("X", "a").replace("Y", "C4")
   c = each(reuses).replace("X", "b").replace("Y", "a")
   played = each(reuses).replace("X", "c").replace("Y", "b")
-  notes = notes_of("instrument flute C4 to C7 a = C4 C4 b = {b} c = {c} play {played}")
+  notes = notes_of("{flute}a = C4 C4 b = {b} c = {c} play {played}")
   expect by_route(notes) == by_history(notes)
 }

@@ -1,6 +1,4 @@
-import ./helpers { doubled }
-
-fn worded(mistake: Mistake) -> Text { "{mistake.place.text()}: {mistake.message}" }
+import ./helpers { doubled, worded }
 
 fn verdict(text: Str) -> Text {
   script = syntax.parse(text) catch stopped { return worded(first_mistake(stopped)) }

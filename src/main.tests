@@ -1,6 +1,6 @@
 // These tests run the real main on a simulated machine.
 import server/scenarios { CommandResult, run_command, start_command, write_file }
-import ./helpers { doubled }
+import ./helpers { cello, clarinet, doubled, flute, viola }
 import ./model { Definitions, Prediction }
 
 fn with_tool(scene: fn()) { scenarios.run(main, autostart: false, scene) }
@@ -16,9 +16,23 @@ fn listed(rows: [Str]) -> Text {
   "start\tlength\tnote\tkey\n" + rows.map(row => row.replace(" ", "\t") + "\n").join("")
 }
 
+// Returns the output of a script that declares an instrument.
+fn scored(rows: [Str]) -> Text { listed(rows).replace("key\n", "key\tinstrument\n") }
+
 fn plays(rows: [Str]) -> CommandResult { CommandResult { stdout: listed(rows) } }
 
 fn refuses(message: Str) -> CommandResult { CommandResult { exit_code: 2, stderr: "{message}\n" } }
+
+// Leaves out the rows of each trace, and the blank lines.
+fn abridged(outcome: CommandResult) -> CommandResult {
+  kept = outcome.stderr.lines().filter(line => line != "" and not line.starts_with("  s.motif:"))
+  CommandResult { ..outcome, stderr: kept.join("\n") }
+}
+
+const one_unchecked = "warning: 1 note is on no instrument and was not checked\n"
+
+const unused_range =
+  "warning: --range checked no notes, as it applies only to notes on no instrument\n"
 
 test "named motifs are played one after another" with scenarios {
   with_tool(() => {
@@ -149,7 +163,7 @@ test "a doubled slash in a length is a mistake, and hides no notes" with scenari
   })
 }
 
-test "a comment may still touch a length, or begin with a digit" with scenarios {
+test "a comment may touch a length, or begin with a digit" with scenarios {
   script = "play C4:2// held, not C4:1//2\nD4:1 //2nd time\nE4//3rd\nr:1/2 F4:3/2//\n"
   with_tool(() => {
     expect run_script(script) == plays(["0 2 C4 60", "2 1 D4 62", "3 1 E4 64", "9/2 3/2 F4 65"])
@@ -233,7 +247,7 @@ test "a script in another encoding is refused at its first bad byte" with scenar
   })
 }
 
-test "the bad byte's place counts lines and characters, whatever comes before it" (
+test "a byte that isn't UTF-8 is placed by lines and characters, whatever comes before it" (
   earlier: List<Text>,
   last: Text,
 ) with scenarios {
@@ -269,12 +283,15 @@ fn expect_as_predicted(predicted: Prediction) {
   }
 }
 
-test "the list and the traces match the model's" (seed: u32, definitions: Definitions)
-    with scenarios {
+test "every run of a generated script prints what the model predicts" (
+  seed: u32,
+  definitions: Definitions,
+) with scenarios {
   with_tool(() => expect_as_predicted(model.predict(seed, definitions)))
 }
 
-test "they match on the scripts that are known to use the whole language" with scenarios {
+test "every run of the samples, which use the whole language, prints what the model predicts"
+    with scenarios {
   with_tool(() => for predicted in model.samples() { expect_as_predicted(predicted) })
 }
 
@@ -292,7 +309,8 @@ test "a script can't send escape codes to the terminal" with scenarios {
   })
 }
 
-test "nor can its file's name, in a mistake or in a trace" with scenarios {
+test "a file's name can't send escape codes to the terminal, in a mistake or in a trace"
+    with scenarios {
   (name, shown) = each(("a\u{1b}[8m", "a\u{fffd}[8m"), ("a\nb", "a\u{fffd}b"))
   with_tool(() => {
     write_file(name, "range C5 to C6 play C4")
@@ -349,19 +367,8 @@ test "the README's example has one note that is too low" with scenarios {
   })
 }
 
-// Returns the output of a script that declares an instrument.
-fn scored(rows: [Str]) -> Text { listed(rows).replace("key\n", "key\tinstrument\n") }
-
-const flute = "instrument flute C4 to C7\n"
-const viola = "instrument viola C3 to E6\n"
-const cello = "instrument cello C2 to A5\n"
-
-const one_unchecked = "warning: 1 note is on no instrument and was not checked\n"
-
-const unused_range =
-  "warning: --range checked no notes, as it applies only to notes on no instrument\n"
-
-test "the list says who plays each note, in the same order as ever" with scenarios {
+test "the list names each note's instrument, and goes by time and then from low to high"
+    with scenarios {
   script = """
     {flute}{cello}theme = D5 E5:1/2 F#5:1/2
     play layer(on(theme, flute), on(r transpose(theme, down P15), cello), D5)
@@ -466,8 +473,6 @@ test "traces go in the list's order, and the summary in the order of declaration
     """
   with_tool(() => expect run_script(script).stderr == stderr)
 }
-
-const clarinet = "instrument clarinet D3 to Bb6, sounds down M2\n"
 
 test "a part has what its player reads, at its time in the whole piece" with scenarios {
   script =
@@ -623,12 +628,6 @@ test "repeats that go through a call together are gathered, in the list's order"
   })
 }
 
-// Leaves out the rows of each trace, and the blank lines.
-fn abridged(outcome: CommandResult) -> CommandResult {
-  kept = outcome.stderr.lines().filter(line => line != "" and not line.starts_with("  s.motif:"))
-  CommandResult { ..outcome, stderr: kept.join("\n") }
-}
-
 test "notes that are written at different places aren't repeats" with scenarios {
   stdout = listed(["0 1 B3 59", "1 1 C4 60", "2 1 B3 59", "3 1 B3 59", "4 1 C4 60", "5 1 B3 59"])
   stderr = """
@@ -644,7 +643,7 @@ test "notes that are written at different places aren't repeats" with scenarios 
   })
 }
 
-test "nor is a written note at another pitch" with scenarios {
+test "a written note that is carried to another pitch isn't a repeat" with scenarios {
   script = "range C4 to C7\ntap = B3\ntwo = tap tap\nplay two transpose(two, down M2)\n"
   stdout = listed(["0 1 B3 59", "1 1 B3 59", "2 1 A3 57", "3 1 A3 57"])
   stderr = """
@@ -692,7 +691,8 @@ test "an instrument's summary counts its repeats" with scenarios {
   })
 }
 
-test "gathering hides no transformation, even one that ends at the same pitch" with scenarios {
+test "gathering repeats hides no transformation, even one that ends at the same pitch"
+    with scenarios {
   script = """
     {flute}{viola}tap = B2
     high = on(tap, flute)
@@ -751,7 +751,7 @@ test "a second --part is refused, so it can't hide the first one's notes" with s
   })
 }
 
-test "either option is refused the second time, in any form and with any value" with scenarios {
+test "a second --part or --range is refused, in any form and with any value" with scenarios {
   (name, value, different, other_option) = each(
     ("--part", "flute", "viola", "--range C4..C5"),
     ("--range", "C4..C5", "C3..C6", "--part flute"),

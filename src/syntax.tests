@@ -1,10 +1,7 @@
-import ./helpers { named }
+import ./helpers { flute, named, worded }
 
 fn mistake_in(text: Str) -> Text {
-  _ = parse(text) catch Stopped { mistake, .. } {
-    return "{mistake.place.text()}: {mistake.message}"
-  }
-
+  _ = parse(text) catch stopped { return worded(stopped.mistake) }
   "no mistake"
 }
 
@@ -105,17 +102,15 @@ test "a script may give one range, anywhere" {
   expect mistake_in("range C4 C5") == "1:10: expected `to`, but found `C5`"
 }
 
-const flute = "instrument flute C4 to C7"
-
 test "instruments may be declared anywhere, and end the phrase before them" {
-  script = parse("flute = C4 {flute} play flute\ninstrument cello C2 to A5")
+  script = parse("flute = C4 {flute}play flute\ninstrument cello C2 to A5")
   expect script.instruments.map(each => each.name) == ["flute", "cello"] and script.range is none
   expect script.instruments[1].range == Range { lowest: named("C2"), highest: named("A5") }
   expect script.definitions.map(each => each.phrase.items.size) == [1, 1]
 }
 
 fn sounds_in(text: Str) -> (Int, Int) {
-  sounds = parse("{flute}{text} play C4").instruments[0].sounds
+  sounds = parse("{flute.trim_end()}{text} play C4").instruments[0].sounds
   (sounds.letters, sounds.semitones)
 }
 
@@ -133,7 +128,7 @@ test "a motif that follows a declaration may be named by one of its words" {
 }
 
 test "an instrument is named as a motif is, and only once" {
-  expect mistake_in("{flute}\n{flute}") == "2:12: `flute` is already declared on line 1"
+  expect mistake_in("{flute}{flute}") == "2:12: `flute` is already declared on line 1"
   expect mistake_in("instrument C4 to C7")
     == "1:12: expected a name such as `theme` or `bass_2`, but found `C4`"
   word = each("instrument", "on", "play", "range", "r", "layer")
@@ -147,9 +142,10 @@ test "a declaration needs all of its parts, and a backward range is blamed on `i
   expect mistake_in("play C4 instrument flute C7 to C4")
     == "1:9: a range goes from its lowest note to its highest"
   expect mistake_in("instrument flute C4 C7") == "1:21: expected `to`, but found `C7`"
-  expect mistake_in("{flute}, down M2") == "1:28: expected `sounds`, but found `down`"
-  expect mistake_in("{flute}, sounds M2") == "1:35: expected `up` or `down`, but found `M2`"
-  expect mistake_in("{flute} sounds down M2")
+  expect mistake_in("{flute.trim_end()}, down M2") == "1:28: expected `sounds`, but found `down`"
+  expect mistake_in("{flute.trim_end()}, sounds M2")
+    == "1:35: expected `up` or `down`, but found `M2`"
+  expect mistake_in("{flute.trim_end()} sounds down M2")
     == "1:27: expected `NAME =`, `play`, `range` or `instrument`, but found `sounds`"
 }
 
@@ -158,14 +154,14 @@ test "`on` needs an instrument that has been declared" {
     == "1:13: no instrument named `flute` is declared before this point"
   expect mistake_in("a = C4 play on(a, a)")
     == "1:19: no instrument named `a` is declared before this point"
-  expect mistake_in("{flute}\nplay flute")
+  expect mistake_in("{flute}play flute")
     == "2:6: no motif named `flute` is defined before this point"
   expect mistake_in("play on(C4)") == "1:11: expected `,`, but found `)`"
   expect mistake_in("play on(C4,)") == "1:12: expected an instrument's name, but found `)`"
 }
 
 test "`on` counts toward the limit on nesting" {
-  expect mistake_in("{flute} play {"on(".repeat(1000)}C4{", flute)".repeat(1000)}") == "no mistake"
+  expect mistake_in("{flute}play {"on(".repeat(1000)}C4{", flute)".repeat(1000)}") == "no mistake"
   expect mistake_in("play {"reverse(".repeat(1000)}on(C4")
     == "1:8006: this is nested more than 1000 deep; name an inner motif"
 }
