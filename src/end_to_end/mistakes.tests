@@ -15,6 +15,14 @@ test "a mistake gives its place and no notes, even in a motif that isn't played"
   })
 }
 
+test "a note in small letters is refused with a hint, even if it isn't played" with scenarios {
+  with_tool(() => {
+    expect run_command("", input: "play C4\nsketch = D4 bb4\n") == refuses(
+      "<stdin>:2:13: no motif named `bb4` is defined before this point; the note is written `Bb4`"
+    )
+  })
+}
+
 test "an unknown instrument is a mistake at its name" with scenarios {
   with_tool(() => {
     expect run_script("{flute}play on(C4, oboe)")

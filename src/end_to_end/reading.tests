@@ -1,10 +1,18 @@
 // Comments, line breaks, encodings and control characters.
 import server/scenarios { run_command, write_file }
+import /src/helpers { clarinet }
 import /src/main { plays, refuses, run_script, with_tool }
 
 test "a lone carriage return ends a comment" with scenarios {
   with_tool(() => {
     expect run_script("play C4 // c\rD4") == plays(["0 1 C4 60", "1 1 D4 62"])
+  })
+}
+
+test "a motif named `letters` may follow `sounds`, on lines that end in a lone CR" with scenarios {
+  script = "{clarinet.trim_end()}\rletters = C4 // low\rD4\rplay on(letters, clarinet)\r"
+  with_tool(() => {
+    expect run_script(script, "--part clarinet") == plays(["0 1 D4 62", "1 1 E4 64"])
   })
 }
 

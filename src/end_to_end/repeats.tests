@@ -108,6 +108,25 @@ test "a written note that is carried to another pitch isn't a repeat" with scena
   })
 }
 
+test "a note that also went through a reversal isn't a repeat" with scenarios {
+  stdout = listed(["0 1 B3 59", "1 1 E4 64", "2 1 E4 64", "3 1 B3 59"])
+  stderr = """
+    B3 at beat 0 is 1 semitone below the range C4 to C7
+      <stdin>:2:7  in bar  B3  written
+
+    B3 at beat 3 is 1 semitone below the range C4 to C7
+      <stdin>:2:7   in bar   B3  written
+      <stdin>:3:10  in play  B3  reversed
+
+    2 of 4 notes are outside the range C4 to C7
+
+    """
+  with_tool(() => {
+    expect run_command("", input: "range C4 to C7\nbar = B3 E4\nplay bar reverse(bar)\n")
+      == CommandResult { exit_code: 1, stdout, stderr }
+  })
+}
+
 test "gathering repeats hides no transformation, even one that ends at the same pitch"
     with scenarios {
   script = """

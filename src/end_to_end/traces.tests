@@ -1,5 +1,5 @@
 // The range check, its traces and its summary.
-import server/scenarios { CommandResult }
+import server/scenarios { CommandResult, run_command }
 import /src/helpers { cello, flute, viola }
 import /src/main { listed, plays, run_script, scored, with_tool }
 
@@ -24,6 +24,21 @@ test "an unplayable note is traced through every transformation" with scenarios 
   with_tool(() => {
     stdout = listed(["0 1 C5 72", "1 1 E5 76", "1 1 Db6 85", "2 1 F6 89"])
     expect run_script(script) == CommandResult { exit_code: 1, stdout, stderr }
+  })
+}
+
+test "a note is in range or out of it by its key, however it's spelled" with scenarios {
+  stdout = listed(["0 1 B#3 60", "1 1 Dbb5 72", "2 1 Cb4 59"])
+  stderr = """
+    Cb4 at beat 2 is 1 semitone below the range C4 to C5
+      <stdin>:2:15  in play  Cb4  written
+
+    1 of 3 notes is outside the range C4 to C5
+
+    """
+  with_tool(() => {
+    expect run_command("", input: "range C4 to C5\nplay B#3 Dbb5 Cb4\n")
+      == CommandResult { exit_code: 1, stdout, stderr }
   })
 }
 

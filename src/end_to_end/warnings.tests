@@ -31,6 +31,8 @@ test "a --range that applies to no listed note gets a warning" with scenarios {
       == CommandResult { stdout: scored(["0 1 C6 84 flute"]), stderr: unused_range }
     expect run_script("{flute}play on(C6, flute) D4", "--range C4..C5 --part flute")
       == CommandResult { stdout: listed(["0 1 C6 84"]), stderr: unused_range }
+    expect run_script("sketch = C1\nplay r r:1/2", "--range C4..C5")
+      == CommandResult { stdout: listed([]), stderr: unused_range }
     expect run_script("unplayed = C4 play r", "--range C4..C5")
       == CommandResult { stdout: listed([]), stderr: unused_range }
   })
