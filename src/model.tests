@@ -52,11 +52,14 @@ data Source { place: Text, owner: Text }
 // One line of a trace.
 data Event { source: Source, note: Text, words: Text }
 
-// `player` is an instrument's name, or "-" for none.
-data Sound { from: Int, to: Int, tone: Tone, past: List<Event>, player: Text = "-" }
+// `instrument` is a name, or none if the sound is on no instrument.
+data Sound { from: Int, to: Int, tone: Tone, past: List<Event>, instrument: Text? = none }
 
-// An instrument, or under the name "-", the script's `range` or --range.
-data Player { name: Text, lowest: Tone, highest: Tone, sounds: Tone }
+data Range { lowest: Tone, highest: Tone }
+
+fn Range.ends(self) -> Text { "{@lowest.name()} to {@highest.name()}" }
+
+data Instrument { name: Text, range: Range, sounds: Tone }
 
 data Music { sounds: List<Sound> = [], length: Int = 0 }
 
@@ -83,7 +86,7 @@ type Composer {
   column: Int = 1,
   owner: Text = "",
   motifs: List<Music> = [],
-  instruments: List<Player> = [],
+  instruments: List<Instrument> = [],
   mistake_odds: F64,
   first_mistake: Text? = none,
 }
@@ -226,9 +229,9 @@ fn Composer.call(edit self, depth: Int) -> Music {
       together
     }
     :on => {
-      player = @instruments[@rng.below(@instruments.size)].name
-      @write_all(", {player}")
-      subject.changed(source, "given to {player}", sound => Sound { ..sound, player })
+      name = @instruments[@rng.below(@instruments.size)].name
+      @write_all(", {name}")
+      subject.changed(source, "given to {name}", sound => Sound { ..sound, instrument: name })
     }
   }
 
@@ -246,26 +249,26 @@ fn Composer.write_interval(edit self, by: Tone) {
   }
 }
 
-fn Composer.player(edit self, name: Str) -> Player {
+fn Composer.range(edit self) -> Range {
   ends = [@tone(), @tone()].sorted_by(tone => tone.semitones())
-  Player { name, lowest: ends[0], highest: ends[1], sounds: Tone { fifths: 0, octaves: 0 } }
+  Range { lowest: ends[0], highest: ends[1] }
 }
-
-fn Player.ends(self) -> Text { "{@lowest.name()} to {@highest.name()}" }
 
 // These aren't in the order of the alphabet, and one is also a motif's name.
 const instrument_names: List<Text> = ["viola", "m0", "horn", "alto_2"]
 
 fn Composer.declare(edit self) {
-  var instrument = @player(instrument_names[@instruments.size])
-  @write_all("instrument {instrument.name} {instrument.ends()}")
+  name = instrument_names[@instruments.size]
+  range = @range()
+  @write_all("instrument {name} {range.ends()}")
+  var sounds = Tone { fifths: 0, octaves: 0 }
   if @rng.chance(0.7) {
-    instrument.sounds = @tone()
+    sounds = @tone()
     @write_all(", sounds")
-    @write_interval(instrument.sounds)
+    @write_interval(sounds)
   }
 
-  @instruments.push(instrument)
+  @instruments.push(Instrument { name, range, sounds })
 }
 
 fn Composer.statement(edit self, name: Str) -> Music {
@@ -297,17 +300,23 @@ fn trace_lines(past: [Event]) -> Text {
   lines
 }
 
-fn Player.range(self) -> Text {
-  if @name == "-" { "the range {@ends()}" } else { "the {@name} range {@ends()}" }
+// A range, and whose sounds have to be inside it: an instrument's, or those that are on none.
+data Check { instrument: Text?, range: Range }
+
+fn Check.covers(self, sound: Sound) -> Bool { sound.instrument == @instrument }
+
+fn Check.title(self) -> Text {
+  name = @instrument else return "the range {@range.ends()}"
+  "the {name} range {@range.ends()}"
 }
 
-// Returns none unless the sound is this player's, and is out of reach.
-fn Player.complaint(self, sound: Sound) -> Text? {
-  below = @lowest.semitones() - sound.tone.semitones()
-  above = sound.tone.semitones() - @highest.semitones()
-  if sound.player != @name or (below <= 0 and above <= 0) { return none }
+// Returns none unless the check covers the sound, and finds it out of reach.
+fn Check.complaint(self, sound: Sound) -> Text? {
+  below = @range.lowest.semitones() - sound.tone.semitones()
+  above = sound.tone.semitones() - @range.highest.semitones()
+  if not @covers(sound) or (below <= 0 and above <= 0) { return none }
   distance = "{counted(max(below, above), "semitone")} {if below > 0 { "below" } else { "above" }}"
-  "{sound.tone.name()} at beat {in_beats(sound.from)} is {distance} {@range()}"
+  "{sound.tone.name()} at beat {in_beats(sound.from)} is {distance} {@title()}"
 }
 
 // A repeat has the same written note and the same spelled pitch. By rule 6 in NOTES.md, the
@@ -332,37 +341,38 @@ fn again(repeats: [Sound]) -> Text {
 }
 
 // Returns the traces and the summary.
-fn report(sounds: [Sound], players: [Player]) -> Text {
+fn report(sounds: [Sound], checks: [Check]) -> Text {
   var text = ""
   for at, sound in sounds {
     if sounds[..at].any(earlier => sound.repeats(earlier)) { continue }
-    for player in players {
-      if player.complaint(sound) is some(headline) {
+    for check in checks {
+      if check.complaint(sound) is some(headline) {
         repeats = sounds[at + 1..].filter(later => later.repeats(sound))
         text.add("{headline}\n{trace_lines(sound.past)}{again(repeats)}\n")
       }
     }
   }
 
-  for player in players {
-    outside = sounds.count(sound => player.complaint(sound) is not none)
+  for check in checks {
+    outside = sounds.count(sound => check.complaint(sound) is not none)
     if outside == 0 { continue }
-    own = sounds.count(sound => sound.player == player.name)
+    own = sounds.count(sound => check.covers(sound))
     verb = if outside == 1 { "is" } else { "are" }
-    text.add("{outside.with_commas()} of {own.with_noun("note")} {verb} outside {player.range()}\n")
+    text.add("{outside.with_commas()} of {own.with_noun("note")} {verb} outside {check.title()}\n")
   }
 
   text
 }
 
 // Returns the line that should follow the report, if any.
-fn warning(options: Str, sounds: [Sound], players: [Player]) -> Text {
-  if options.contains("--range") and sounds.all(sound => sound.player != "-") {
+fn warning(sounds: [Sound], checks: [Check], options: Options) -> Text {
+  if options.range is not none and sounds.all(sound => sound.instrument is not none) {
     return "warning: --range checked no notes, as it applies only to notes on no instrument\n"
   }
 
-  unchecked = sounds.count(sound => players.all(player => player.name != sound.player))
-  if unchecked == 0 or players.all(player => player.name == "-") { return "" }
+  has_instruments = checks.any(check => check.instrument is not none)
+  unchecked = sounds.count(sound => not checks.any(check => check.covers(sound)))
+  if unchecked == 0 or not has_instruments { return "" }
   if unchecked == 1 {
     return "warning: 1 note is on no instrument and was not checked\n"
   }
@@ -370,32 +380,64 @@ fn warning(options: Str, sounds: [Sound], players: [Player]) -> Text {
   "warning: {unchecked.with_commas()} notes are on no instrument and were not checked\n"
 }
 
-fn listing(sounds: [Sound], names_players: Bool) -> Text {
-  var text = "start\tlength\tnote\tkey{if names_players { "\tinstrument" } else { "" }}\n"
+fn listing(sounds: [Sound], names_instruments: Bool) -> Text {
+  var text = "start\tlength\tnote\tkey{if names_instruments { "\tinstrument" } else { "" }}\n"
   for sound in sounds {
     text.add("{in_beats(sound.from)}\t{in_beats(sound.to - sound.from)}\t")
     text.add("{sound.tone.name()}\t{60 + sound.tone.semitones()}")
-    text.add(if names_players { "\t{sound.player}\n" } else { "\n" })
+    text.add(if names_instruments { "\t{sound.instrument else "-"}\n" } else { "\n" })
   }
 
   text
 }
 
+data Options { part: Text? = none, range: Range? = none }
+
+fn Options.command_line(self) -> Text {
+  var words = List<Text>()
+  if @part is some(name) { words.push("--part {name}") }
+  if @range is some(range) {
+    words.push("--range '{range.lowest.name()}..{range.highest.name()}'")
+  }
+
+  words.join(" ")
+}
+
 // What the tool prints when it's run with these options.
 pub data Run { options: Text, exit_code: Int, stdout: Text, stderr: Text }
 
-fn Run.of_list(options: Str, stdout: Str, sounds: [Sound], players: [Player]) -> Run {
-  reported = report(sounds, players)
-  stderr = reported + warning(options, sounds, players)
-  Run { options, exit_code: if reported == "" { 0 } else { 1 }, stdout, stderr }
+// What a script with no mistake plays and declares.
+data Score { played: Music, instruments: List<Instrument>, range: Range? }
+
+// Returns the sounds that are listed, and their list.
+fn Score.list(self, part: Text?) -> (List<Sound>, Text) {
+  sounds = @played.sounds.sorted_by(sound => (sound.from, sound.tone.semitones()))
+  name = part else return (sounds, listing(sounds, names_instruments: @instruments.size > 0))
+  instrument = @instruments.first_where(each => each.name == name)
+    else panic("the model is only asked for parts that are declared")
+  own = sounds.filter(sound => sound.instrument == name)
+  as_read = own.map(sound => Sound { ..sound, tone: sound.tone.plus(instrument.sounds.negated()) })
+  (own, listing(as_read, names_instruments: false))
 }
 
-fn part_of(sounds: [Sound], player: Player, other_options: Str = "") -> Run {
-  own = sounds.filter(sound => sound.player == player.name)
-  as_read = own.map(sound => Sound { ..sound, tone: sound.tone.plus(player.sounds.negated()) })
-  Run.of_list("--part {player.name} {other_options}", listing(as_read, names_players: false), own, [
-    player,
-  ])
+// The checks are in the order of the summary's lines.
+fn Score.checks(self, options: Options) -> List<Check> {
+  var checks = @instruments.map(each => Check { instrument: each.name, range: each.range })
+  if (options.range else @range) is some(range) { checks.push(Check { instrument: none, range }) }
+  checks
+}
+
+fn Score.run(self, options: Options) -> Run {
+  (sounds, stdout) = @list(options.part)
+  checks = @checks(options)
+  reported = report(sounds, checks)
+  stderr = reported + warning(sounds, checks, options)
+  Run {
+    options: options.command_line(),
+    exit_code: if reported == "" { 0 } else { 1 },
+    stdout,
+    stderr,
+  }
 }
 
 // The runs are of the script as s.motif. The first is of the whole piece, and the next of its
@@ -408,7 +450,7 @@ pub type Definitions = Int where 0 <= it <= 12
 // the scripts have no instruments, and a third have no `range`.
 pub fn predict(seed: u32, definitions: Definitions, mistake_odds: F64 = 0) -> Prediction {
   var composer = Composer { rng: random.new(seed), mistake_odds }, played = Music {}
-  general: Player? = if composer.rng.below(3) == 0 { none } else { composer.player("-") }
+  general: Range? = if composer.rng.below(3) == 0 { none } else { composer.range() }
   most_instruments = if composer.rng.below(3) == 0 { 0 } else { instrument_names.size }
   range_at = composer.rng.between(0, definitions)
   play_at = if composer.rng.chance(0.7) {
@@ -434,16 +476,10 @@ pub fn predict(seed: u32, definitions: Definitions, mistake_odds: F64 = 0) -> Pr
     return Prediction { script, runs }
   }
 
-  sounds = played.sounds.sorted_by(sound => (sound.from, sound.tone.semitones()))
-  stdout = listing(sounds, names_players: instruments.size > 0)
-  players = if general is some(range) { instruments + [range] } else { instruments }
-  whole = Run.of_list("", stdout, sounds, players)
-  var runs = [whole] + instruments.map(player => part_of(sounds, player))
-
-  given = composer.player("-")
-  option = "--range '{given.lowest.name()}..{given.highest.name()}'"
-  runs.push(Run.of_list(option, stdout, sounds, instruments + [given]))
-  for player in instruments { runs.push(part_of(sounds, player, option)) }
+  score = Score { played, instruments, range: general }
+  lists = [Options {}] + instruments.map(each => Options { part: each.name })
+  range = composer.range()
+  runs = (lists + lists.map(each => Options { ..each, range })).map(each => score.run(each))
   Prediction { script, runs }
 }
 
