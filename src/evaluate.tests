@@ -1,5 +1,5 @@
+import ./composer { Definitions }
 import ./helpers { flute }
-import ./model { Definitions }
 import ./motif { Note }
 import ./syntax
 import ./trail
@@ -27,7 +27,7 @@ test "notes have the same route just when they have the same history" (
   seed: u32,
   definitions: Definitions,
 ) {
-  notes = notes_of(model.predict(seed, definitions).script)
+  notes = notes_of(composer.compose(seed, definitions).script)
   expect by_route(notes) == by_history(notes)
 }
 

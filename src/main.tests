@@ -1,7 +1,7 @@
 // These tests run the real main on a simulated machine. So do those in end_to_end/, which has a
 // file for each subject.
 import server/scenarios { CommandResult, run_command, write_file }
-import ./model { Definitions, Prediction }
+import ./composer { Definitions, Prediction }
 
 // ---- Running the tool, and writing down what it should print ----
 
@@ -104,17 +104,17 @@ test "every run of a generated script prints what the model predicts" (
   seed: u32,
   definitions: Definitions,
 ) with scenarios {
-  with_tool(() => expect_as_predicted(model.predict(seed, definitions)))
+  with_tool(() => expect_as_predicted(composer.compose(seed, definitions)))
 }
 
 test "every run of the samples, which use the whole language, prints what the model predicts"
     with scenarios {
-  with_tool(() => for predicted in model.samples() { expect_as_predicted(predicted) })
+  with_tool(() => for predicted in composer.samples() { expect_as_predicted(predicted) })
 }
 
 test "of the mistakes in a generated script, the first is reported" (
   seed: u32,
   definitions: Definitions,
 ) with scenarios {
-  with_tool(() => expect_as_predicted(model.predict(seed, definitions, mistake_odds: 0.1)))
+  with_tool(() => expect_as_predicted(composer.compose(seed, definitions, mistake_odds: 0.1)))
 }
