@@ -1,5 +1,6 @@
 // Builds the motif that a script plays.
 import ./beats { Beats, Grid }
+import ./definitions
 import ./limits
 import ./meaning { Context, context_at, first_excess, heard }
 import ./motif { Motif, Overflow }
@@ -31,7 +32,7 @@ fn build(script: Script) -> Motif {
   claim if succeeds { heard(result) == meaning.piece(script) }
   claim if first_excess(script, script.definitions.size) is none { succeeds }
 
-  is_played = script.played()
+  is_played = definitions.played(script)
   var scope = Scope { grid: script.grid, defined: [] }
   for at, definition in script.definitions[..script.play] {
     // Skipping a motif changes nothing about the ones that are built.

@@ -1,10 +1,10 @@
 import ./composer { Definitions }
 import ./helpers { flute }
 import ./motif { Note }
-import ./syntax
+import ./parser
 import ./trail
 
-fn notes_of(text: Str) -> List<Note> { piece(syntax.parse(text)).notes }
+fn notes_of(text: Str) -> List<Note> { piece(parser.parse(text)).notes }
 
 // Returns, for each note, the position of the first one with the same key.
 fn first_alike<K: Key + Copy>(notes: [Note], key: fn(Note) -> K) -> List<Int> {

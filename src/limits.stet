@@ -1,11 +1,13 @@
 // Finds the first place where a script's music is too large to hold. It works on outlines and
 // builds no notes, so a motif that is never played costs next to nothing.
 import ./beats { Beats, Grid }
+import ./definitions
 import ./meaning { Context, context_at, first_excess }
 import ./motif { Overflow, Ticks }
 import ./outline { Outline, most_notes }
+import ./parser { Stopped }
 import ./place { Mistake, Place }
-import ./syntax { Item, Phrase, Script, Stopped }
+import ./syntax { Item, Phrase, Script }
 
 // `defined` has an outline for each of the definitions so far.
 type Survey { grid: Grid, divided_at: Place?, defined: List<Outline> }
@@ -36,7 +38,8 @@ pub fn check(script: Script) {
     invariant at <= script.play or meaning.piece(script).sounds.size <= most_notes
 
     survey.defined.push(survey.phrase(definition.phrase, proof_only(context_at(script, at))))
-    if at == script.play and notes_to_build(survey.defined, script.played()) > most_notes {
+    if at == script.play
+        and notes_to_build(survey.defined, definitions.played(script)) > most_notes {
       fail definition.place.mistake(
         "this takes more than {most_notes.with_commas()} notes to build, which is too many to hold"
       )

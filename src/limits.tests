@@ -1,7 +1,7 @@
 import ./helpers { doubled, worded }
 
 fn verdict(text: Str) -> Text {
-  script = syntax.parse(text) catch stopped { return worded(first_mistake(stopped)) }
+  script = parser.parse(text) catch stopped { return worded(first_mistake(stopped)) }
   check(script) catch mistake { return worded(mistake) }
   "fits"
 }

@@ -11,6 +11,7 @@ import ./instrument { Instrument, Range, Ranges }
 import ./limits
 import ./listing
 import ./motif { Note }
+import ./parser
 import ./place { Mistake }
 import ./player { Reading }
 import ./repeats
@@ -177,7 +178,7 @@ fn run(file_name: Str, text: Str, other_range: Range?, part_name: Str?) -> u8 {
   // What's listed is the whole piece of a script that was read to its end and is within the limits.
   claim before print_notes(notes, grid, instruments) {
     part_name is none
-      and last syntax.parse(parsed) returned script
+      and last parser.parse(parsed) returned script
       and parsed == text
       and grid == script.grid
       and identical(instruments, script.instruments)
@@ -191,7 +192,7 @@ fn run(file_name: Str, text: Str, other_range: Range?, part_name: Str?) -> u8 {
   // A part is taken from that same list, and is printed in its place.
   claim before run_part(name, notes, of, _, _) {
     part_name == name
-      and last syntax.parse(parsed) returned script
+      and last parser.parse(parsed) returned script
       and parsed == text
       and identical(of, script)
       and last evaluate.piece(evaluated) returned piece
@@ -205,7 +206,7 @@ fn run(file_name: Str, text: Str, other_range: Range?, part_name: Str?) -> u8 {
 
   // A script that was read is refused only by the limits, and a refused script gets no list.
   claim before report_mistake(_, reported) {
-    syntax.parse failed _
+    parser.parse failed _
       or any evaluate.piece(_) failed found { found == reported }
       or any player.extract(_, _, _) failed found { found == reported }
   }
@@ -220,7 +221,7 @@ fn run(file_name: Str, text: Str, other_range: Range?, part_name: Str?) -> u8 {
   // or else by the script's range. `run_part` claims what is checked for a part.
   claim before check_range(notes, ranges, traced, _) {
     part_name is not none
-      or (last syntax.parse(_) returned script
+      or (last parser.parse(_) returned script
         and identical(traced, script)
         and identical(ranges.instruments, script.instruments)
         and ranges.general == (other_range else script.range)
@@ -244,7 +245,7 @@ fn run(file_name: Str, text: Str, other_range: Range?, part_name: Str?) -> u8 {
 
   claim after warn(_, _, _) returned _ { io.print_error never called and io.report never called }
 
-  script = syntax.parse(text) catch stopped {
+  script = parser.parse(text) catch stopped {
     return report_mistake(file_name, limits.first_mistake(stopped))
   }
 

@@ -1,10 +1,9 @@
-// Reads a script, and finds what each name stands for. It stops at the first mistake.
+// A script as a tree, in which each name has been replaced by the index of what it stands for.
 import ./beats { Beats, Grid }
 import ./instrument { Instrument, Range }
 import ./interval { Interval }
 import ./pitch { Pitch }
-import ./place { Mistake, Place }
-import ./tokens { Token, Tokens }
+import ./place { Place }
 
 // The definitions are in the order that they were written, and `play` says which of them is the
 // `play` statement. Each only uses the ones before it. Every length in the script falls on the
@@ -18,41 +17,6 @@ pub data Script {
   grid: Grid,
   divided_at: Place?,
 } where play < definitions.size
-
-// Returns the name of the definition that a note or a transformation is written in, or "play".
-pub fn Script.name_at(self, place: Place) -> Str {
-  begun = @definitions.partition_point(definition => definition.place < place)
-  @definitions[begun - 1].name
-}
-
-// Says of each definition up to the `play` whether the piece has any of its music.
-pub fn Script.played(self) -> List<Bool> {
-  claim result.size == @play + 1 and result[@play]
-
-  var is_played = List.filled(@play + 1, false)
-  is_played[@play] = true
-  for at in reverse 0..=@play {
-    if is_played[at] { @definitions[at].phrase.mark_names(edit is_played) }
-  }
-
-  is_played
-}
-
-fn Phrase.mark_names(self, edit is_named: [Bool]) {
-  claim every at, was_named in old is_named {
-    if was_named { is_named[at] }
-  }
-
-  for item in @items {
-    match item.form {
-      :note(_, _) | :rest(_) => {}
-      :named(definition) => is_named[definition] = true
-      :transpose(subject, _) | :invert(subject, _) | :reverse(subject) | :on(subject, _) =>
-        subject.mark_names(edit is_named)
-      :layer(parts) => for part in parts { part.mark_names(edit is_named) }
-    }
-  }
-}
 
 pub data Definition { name: Text, place: Place, phrase: Phrase }
 
@@ -70,296 +34,3 @@ pub type Form =
   | reverse(Phrase)
   | layer(List<Phrase>)
   | on(Phrase, instrument: Size)
-
-type Transformation = transpose | invert | reverse | layer | on
-
-// A script that couldn't be read to its end. `so_far` has all the music that came before the
-// mistake, since going past a limit there is an earlier mistake. It isn't for playing.
-pub data Stopped { mistake: Mistake, so_far: Script }
-
-type Parser {
-  tokens: Tokens,
-  first_mistake: Mistake? = none,
-  play: Size? = none,
-  range: Range? = none,
-  definitions: List<Definition> = [],
-  index_by_name: Map<Text, Size> = Map(),
-  instruments: List<Instrument> = [],
-  instrument_by_name: Map<Text, Size> = Map(),
-  grid: Grid = Grid {},
-  divided_at: Place? = none,
-  depth: Size = 0,
-}
-
-pub fn parse(text: Str) -> Script {
-  var parser = Parser { tokens: Tokens(text) }
-  while not parser.tokens.peek().is_end() {
-    parser.statement() catch mistake { parser.stop(mistake) }
-  }
-
-  play = parser.play else parser.stop_without_play()
-  script = Script {
-    definitions: take parser.definitions,
-    play,
-    instruments: take parser.instruments,
-    range: parser.range,
-    grid: parser.grid,
-    divided_at: parser.divided_at,
-  }
-
-  if parser.first_mistake is some(mistake) { fail Stopped { mistake, so_far: script } }
-  script
-}
-
-// Skips the rest of the script, so that each phrase and call that is open ends with what it has.
-// The mistakes that they find in ending early don't count.
-fn Parser.stop(edit self, mistake: Mistake) {
-  if @first_mistake is none { @first_mistake = mistake }
-  @tokens.skip_to_end()
-}
-
-// Returns the index of an empty `play`, which stands in for the missing one.
-fn Parser.stop_without_play(edit self) -> Size {
-  end = @tokens.peek().place
-  @stop(end.mistake("the script needs a `play`, as in `play C4 D4 E4`"))
-  @add_definition(Token { text: "play", place: end })
-}
-
-fn Parser.statement(edit self) {
-  first = @tokens.read()
-  if @tokens.accept("=") {
-    @define(first)
-  } else if first.text == "play" {
-    if @play is not none { fail first.place.mistake("a script has only one `play`") }
-    @play = @add_definition(first)
-  } else if first.text == "range" {
-    if @range is not none { fail first.place.mistake("a script has only one `range`") }
-    @range = read_range(edit @tokens, first.place)
-  } else if first.text == "instrument" {
-    @declare_instrument(first.place)
-  } else {
-    fail first.unexpected("`NAME =`, `play`, `range` or `instrument`")
-  }
-}
-
-const reserved: List<Text> = ["play", "range", "instrument", "r"]
-const name_characters = ascii_set_where(c => c is 'a'..='z' | 'A'..='Z' | '0'..='9' | '_')
-
-// Notes begin with a capital, so a name can't be taken for one.
-fn is_name(word: Str) -> Bool {
-  word.get(0) is some('a'..='z') and word.skip(0, name_characters) == word.size
-}
-
-// `named` says what the name is for.
-fn check_name(name: Token, named: Str) {
-  if not is_name(name.text) { fail name.unexpected("a name such as `theme` or `bass_2`") }
-  if reserved.has(name.text) or Transformation.from_name(name.text) is not none {
-    fail name.place.mistake("`{name.text}` is a word of the language, so it can't name {named}")
-  }
-}
-
-fn Parser.declare_instrument(edit self, place: Place) {
-  name = @tokens.read()
-  check_name(name, "an instrument")
-  if @instrument_by_name.get(name.text) is some(earlier) {
-    fail name.place.mistake(
-      "`{name.text}` is already declared on line {@instruments[earlier].place.line}"
-    )
-  }
-
-  range = read_range(edit @tokens, place)
-  sounds = read_sounds(edit @tokens)
-  @instrument_by_name[name.text] = @instruments.size
-  @instruments.push(Instrument { name: name.text, place, range, sounds })
-}
-
-// An instrument with no `sounds` is heard as it's written.
-fn read_sounds(edit tokens: Tokens) -> Interval {
-  if not tokens.accept(",") { return Interval { letters: 0, semitones: 0 } }
-  read_interval(edit tokens, after: "sounds", ends_statement: true)
-}
-
-fn Parser.define(edit self, name: Token) {
-  check_name(name, "a motif")
-  if @index_by_name.get(name.text) is some(earlier) {
-    fail name.place.mistake(
-      "`{name.text}` is already defined on line {@definitions[earlier].place.line}"
-    )
-  }
-
-  index = @add_definition(name)
-  @index_by_name[name.text] = index
-}
-
-// Reads the phrase of a statement, and returns the new definition's index.
-fn Parser.add_definition(edit self, name: Token) -> Size {
-  phrase = @phrase()
-  @definitions.push(Definition { name: name.text, place: name.place, phrase })
-  @definitions.size - 1
-}
-
-const an_item = "a note, a rest or a motif"
-
-fn Parser.phrase(edit self) -> Phrase {
-  var items = List<Item>()
-  while not @is_at_phrase_end() {
-    token = @tokens.read()
-    items.push(Item { place: token.place, form: @form(token) }) catch mistake { @stop(mistake) }
-  }
-
-  if items.is_empty() { @stop(@tokens.peek().unexpected(an_item)) }
-  Phrase { items }
-}
-
-// A phrase may take many lines, and runs until the next statement begins. None begins in
-// `C4:2//2 = half note`, whose mistake is its length.
-fn Parser.is_at_phrase_end(self) -> Bool {
-  @tokens.peek().text is "" | "," | ")" | "play" | "range" | "instrument"
-    or (@tokens.peek(1).text == "=" and not @tokens.peek().text.contains("//"))
-}
-
-fn Parser.form(edit self, token: Token) -> Form {
-  (head, length) = token.text.cut(':')
-  if head == "r" { return :rest(@length(length, token.place)) }
-  if head.get(0) is some('A'..='Z') {
-    return :note(read_pitch(Token { ..token, text: head }), @length(length, token.place))
-  }
-
-  if Transformation.from_name(token.text) is some(which) { return @call(which, token.place) }
-  if not is_name(token.text) { fail token.unexpected(an_item) }
-  if @tokens.peek().text == "(" {
-    fail token.unexpected("`transpose`, `invert`, `reverse`, `layer` or `on` before `(`")
-  }
-
-  :named(@look_up(token))
-}
-
-// Keeps the parser and the evaluator well inside the stack.
-const deepest_nesting = 1000
-
-fn Parser.call(edit self, which: Transformation, place: Place) -> Form {
-  if @depth == deepest_nesting {
-    fail place.mistake("this is nested more than {deepest_nesting} deep; name an inner motif")
-  }
-
-  @tokens.need("(")
-  @depth += 1
-  subject = @phrase()
-  form: Form = match which {
-    :transpose => {
-      by = read_interval(edit @tokens, after: ",") catch mistake {
-        return @stop_in_call(mistake, subject)
-      }
-
-      :transpose(subject, by)
-    }
-    :invert => {
-      axis = read_axis(edit @tokens) catch mistake { return @stop_in_call(mistake, subject) }
-      :invert(subject, axis)
-    }
-    :reverse => :reverse(subject)
-    :layer => {
-      var parts: List<Phrase> = [subject]
-      while @tokens.accept(",") { parts.push(@phrase()) }
-      :layer(parts)
-    }
-    :on => {
-      instrument = @read_instrument() catch mistake { return @stop_in_call(mistake, subject) }
-      :on(subject, instrument)
-    }
-  }
-
-  @tokens.need(")") catch mistake { @stop(mistake) }
-  @depth -= 1
-  form
-}
-
-// Returns a stand-in for a call that lacks its interval, axis or instrument. It's as long as the
-// call would have been, and moves no pitch.
-fn Parser.stop_in_call(edit self, mistake: Mistake, take subject: Phrase) -> Form {
-  @stop(mistake)
-  :layer([subject])
-}
-
-// Reads a comma and a name, and returns the index of the instrument that has it.
-fn Parser.read_instrument(edit self) -> Size {
-  @tokens.need(",")
-  name = @tokens.read()
-  if not is_name(name.text) { fail name.unexpected("an instrument's name") }
-  @instrument_by_name.get(name.text)
-    else fail name.place.mistake("no instrument named `{name.text}` is declared before this point")
-}
-
-fn read_axis(edit tokens: Tokens) -> Pitch {
-  tokens.need(",")
-  tokens.need("around")
-  read_pitch(tokens.read())
-}
-
-// Reads the token `after`, and an interval such as `down P5` or `up 2 letters 4 semitones`.
-fn read_interval(edit tokens: Tokens, after: Str, ends_statement: Bool = false) -> Interval {
-  // However it's written, each count is within README.md's limit.
-  claim if succeeds {
-    result.letters.abs() <= 1 << 31 and result.semitones.abs() <= 1 << 31
-  }
-
-  tokens.need(after)
-  direction = tokens.read()
-  if direction.text is not "up" | "down" { fail direction.unexpected("`up` or `down`") }
-
-  // In `sounds down M2 letters = C4`, the word `letters` begins the next statement.
-  is_before_definition = ends_statement and tokens.peek(2).text == "="
-  size = if tokens.peek(1).text is "letter" | "letters" and not is_before_definition {
-    letters = read_count(edit tokens, "letter")
-    Interval { letters, semitones: read_count(edit tokens, "semitone") }
-  } else {
-    name = tokens.read()
-    Interval.parse_name(name.text)
-      else fail name.unexpected("an interval such as M3, P5 or `2 letters 4 semitones`")
-  }
-
-  if direction.text == "up" { size } else { size.opposite() }
-}
-
-fn read_count(edit tokens: Tokens, unit: Str) -> i32 {
-  number = tokens.read()
-  count = pitch.parse_signed(number.text) else fail number.unexpected("a number of {unit}s")
-  if not tokens.accept(unit) { tokens.need("{unit}s") }
-  count
-}
-
-fn Parser.look_up(self, name: Token) -> Size {
-  @index_by_name.get(name.text) else {
-    capitalized = name.text[..1].upper_ascii() + name.text[1..]
-    hint = if Pitch.parse(capitalized) is none {
-      ""
-    } else {
-      "; the note is written `{capitalized}`"
-    }
-
-    fail name.place.mistake("no motif named `{name.text}` is defined before this point{hint}")
-  }
-}
-
-fn read_range(edit tokens: Tokens, place: Place) -> Range {
-  lowest = read_pitch(tokens.read())
-  tokens.need("to")
-  highest = read_pitch(tokens.read())
-  Range.between(lowest, highest)
-    else fail place.mistake("a range goes from its lowest note to its highest")
-}
-
-fn read_pitch(token: Token) -> Pitch {
-  Pitch.parse(token.text) else fail token.unexpected("a pitch such as C4, F#3 or Bb5")
-}
-
-// Reads what follows the colon of a note or a rest, and makes room for it on the grid.
-fn Parser.length(edit self, written: Str?, place: Place) -> Beats {
-  text = written else return beats.one_beat
-  length = Beats.parse(text)
-    else fail place.mistake("expected a length such as `:2` or `:3/2`, but found `:{text}`")
-  grid = @grid.refined(length)
-    else fail place.mistake("with this length, the beat is divided too finely to count exactly")
-  if grid != @grid { (@grid, @divided_at) = (grid, place) }
-  length
-}

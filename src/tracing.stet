@@ -1,6 +1,7 @@
 // Explains how a note came to be outside the range that applies to it.
 import unicode
 import ./beats { Grid }
+import ./definitions
 import ./instrument { Range, Ranges }
 import ./motif { Note }
 import ./syntax { Script }
@@ -24,7 +25,7 @@ pub fn explain(group: [Note], range: Range, script: Script, file_name: Str) -> T
   headline = "{note.pitch().text()} at beat {script.grid.text(note.start)} is {distance} {side} {describe_range(range, instrument)}"
   rows: List<List<Text>> = trail.history(note.trail).map(entry => [
     "  {file_name}:{entry.place.text()}",
-    "in {script.name_at(entry.place)}",
+    "in {definitions.name_at(script, entry.place)}",
     entry.pitch.text(),
     if entry.change is some(change) { describe_change(change, script) } else { "written" },
   ])

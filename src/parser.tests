@@ -166,16 +166,6 @@ test "`on` counts toward the limit on nesting" {
     == "1:8006: this is nested more than 1000 deep; name an inner motif"
 }
 
-test "a definition is played if the `play` leads to it, through any calls" {
-  script = parse("""
-    a = C4  b = C4  c = C4  d = C4  unused = a  e = b
-    f = layer(r, transpose(a, up P5)) invert(reverse(e), around C4)
-    play f d
-    later = c
-    """)
-  expect script.played() == [true, true, false, true, false, true, true, true]
-}
-
 // Returns how many items the script plays, or else the place of its mistake.
 fn items_or_place(text: Str) -> Text {
   script = parse(text) catch Stopped { mistake, .. } { return mistake.place.text() }
