@@ -7,7 +7,12 @@ import ./place { Mistake, Place }
 import ./syntax { Definition, Form, Item, Phrase, Script }
 import ./tokens { Token, Tokens }
 
+// The words that begin a statement. Any other statement is a definition.
+type Keyword = play | range | instrument
+
 type Transformation = transpose | invert | reverse | layer | on
+
+const rest_word = "r"
 
 // A script that couldn't be read to its end. `so_far` has all the music that came before the
 // mistake, since going past a limit there is an earlier mistake. It isn't for playing.
@@ -63,22 +68,29 @@ fn Parser.stop_without_play(edit self) -> Size {
 
 fn Parser.statement(edit self) {
   first = @tokens.read()
-  if @tokens.accept("=") {
-    @define(first)
-  } else if first.text == "play" {
-    if @play is not none { fail first.place.mistake("a script has only one `play`") }
-    @play = @add_definition(first)
-  } else if first.text == "range" {
-    if @range is not none { fail first.place.mistake("a script has only one `range`") }
-    @range = read_range(edit @tokens, first.place)
-  } else if first.text == "instrument" {
-    @declare_instrument(first.place)
-  } else {
-    fail first.unexpected("`NAME =`, `play`, `range` or `instrument`")
+  if @tokens.accept("=") { return @define(first) }
+
+  keyword = Keyword.from_name(first.text)
+    else fail first.unexpected("`NAME =`, `play`, `range` or `instrument`")
+  match keyword {
+    :play => {
+      if @play is not none { fail first.place.mistake("a script has only one `play`") }
+      @play = @add_definition(first)
+    }
+    :range => {
+      if @range is not none { fail first.place.mistake("a script has only one `range`") }
+      @range = read_range(edit @tokens, first.place)
+    }
+    :instrument => @declare_instrument(first.place)
   }
 }
 
-const reserved: List<Text> = ["play", "range", "instrument", "r"]
+// Nothing marks the end of a statement, so one that could go on asks this of its next word. No
+// definition begins in `C4:2//2 = half note`, whose mistake is its length.
+fn begins_definition(tokens: Tokens, ahead: Size = 0) -> Bool {
+  tokens.peek(ahead + 1).text == "=" and not tokens.peek(ahead).has_doubled_slash()
+}
+
 const name_characters = ascii_set_where(c => c is 'a'..='z' | 'A'..='Z' | '0'..='9' | '_')
 
 // Notes begin with a capital, so a name can't be taken for one.
@@ -86,10 +98,16 @@ fn is_name(word: Str) -> Bool {
   word.get(0) is some('a'..='z') and word.skip(0, name_characters) == word.size
 }
 
+fn is_reserved(word: Str) -> Bool {
+  word == rest_word
+    or Keyword.from_name(word) is not none
+    or Transformation.from_name(word) is not none
+}
+
 // `named` says what the name is for.
 fn check_name(name: Token, named: Str) {
   if not is_name(name.text) { fail name.unexpected("a name such as `theme` or `bass_2`") }
-  if reserved.has(name.text) or Transformation.from_name(name.text) is not none {
+  if is_reserved(name.text) {
     fail name.place.mistake("`{name.text}` is a word of the language, so it can't name {named}")
   }
 }
@@ -107,12 +125,6 @@ fn Parser.declare_instrument(edit self, place: Place) {
   sounds = read_sounds(edit @tokens)
   @instrument_by_name[name.text] = @instruments.size
   @instruments.push(Instrument { name: name.text, place, range, sounds })
-}
-
-// An instrument with no `sounds` is heard as it's written.
-fn read_sounds(edit tokens: Tokens) -> Interval {
-  if not tokens.accept(",") { return Interval { letters: 0, semitones: 0 } }
-  read_interval(edit tokens, after: "sounds", ends_statement: true)
 }
 
 fn Parser.define(edit self, name: Token) {
@@ -147,16 +159,15 @@ fn Parser.phrase(edit self) -> Phrase {
   Phrase { items }
 }
 
-// A phrase may take many lines, and runs until the next statement begins. None begins in
-// `C4:2//2 = half note`, whose mistake is its length.
+// A phrase may take many lines, and runs until the next statement begins.
 fn Parser.is_at_phrase_end(self) -> Bool {
-  @tokens.peek().text is "" | "," | ")" | "play" | "range" | "instrument"
-    or (@tokens.peek(1).text == "=" and not @tokens.peek().text.contains("//"))
+  next = @tokens.peek().text
+  next is "" | "," | ")" or Keyword.from_name(next) is not none or begins_definition(@tokens)
 }
 
 fn Parser.form(edit self, token: Token) -> Form {
   (head, length) = token.text.cut(':')
-  if head == "r" { return :rest(@length(length, token.place)) }
+  if head == rest_word { return :rest(@length(length, token.place)) }
   if head.get(0) is some('A'..='Z') {
     return :note(read_pitch(Token { ..token, text: head }), @length(length, token.place))
   }
@@ -183,9 +194,7 @@ fn Parser.call(edit self, which: Transformation, place: Place) -> Form {
   subject = @phrase()
   form: Form = match which {
     :transpose => {
-      by = read_interval(edit @tokens, after: ",") catch mistake {
-        return @stop_in_call(mistake, subject)
-      }
+      by = read_transposition(edit @tokens) catch mistake { return @stop_in_call(mistake, subject) }
 
       :transpose(subject, by)
     }
@@ -232,29 +241,55 @@ fn read_axis(edit tokens: Tokens) -> Pitch {
   read_pitch(tokens.read())
 }
 
-// Reads the token `after`, and an interval such as `down P5` or `up 2 letters 4 semitones`.
-fn read_interval(edit tokens: Tokens, after: Str, ends_statement: Bool = false) -> Interval {
-  // However it's written, each count is within README.md's limit.
-  claim if succeeds {
-    result.letters.abs() <= 1 << 31 and result.semitones.abs() <= 1 << 31
-  }
+// However an interval is written, each of its counts is within README.md's limit.
+spec fn is_within_limit(interval: Interval) -> Bool {
+  interval.letters.abs() <= 1 << 31 and interval.semitones.abs() <= 1 << 31
+}
 
-  tokens.need(after)
-  direction = tokens.read()
-  if direction.text is not "up" | "down" { fail direction.unexpected("`up` or `down`") }
+// Reads a comma, and an interval such as `down P5` or `up 2 letters 4 semitones`.
+fn read_transposition(edit tokens: Tokens) -> Interval {
+  claim if succeeds { is_within_limit(result) }
 
-  // In `sounds down M2 letters = C4`, the word `letters` begins the next statement.
-  is_before_definition = ends_statement and tokens.peek(2).text == "="
-  size = if tokens.peek(1).text is "letter" | "letters" and not is_before_definition {
-    letters = read_count(edit tokens, "letter")
-    Interval { letters, semitones: read_count(edit tokens, "semitone") }
-  } else {
-    name = tokens.read()
-    Interval.parse_name(name.text)
-      else fail name.unexpected("an interval such as M3, P5 or `2 letters 4 semitones`")
-  }
+  tokens.need(",")
+  direction = read_direction(edit tokens)
+  direction.by(read_size(edit tokens))
+}
 
-  if direction.text == "up" { size } else { size.opposite() }
+// An instrument with no `sounds` is heard as it's written.
+fn read_sounds(edit tokens: Tokens) -> Interval {
+  claim if succeeds { is_within_limit(result) }
+
+  if not tokens.accept(",") { return Interval { letters: 0, semitones: 0 } }
+  tokens.need("sounds")
+  direction = read_direction(edit tokens)
+
+  // In `sounds down M2 letters = C4`, the statement has only one word left.
+  is_one_word = begins_definition(tokens, ahead: 1)
+  direction.by(if is_one_word { read_named_size(edit tokens) } else { read_size(edit tokens) })
+}
+
+type Direction = up | down
+
+fn Direction.by(self, size: Interval) -> Interval {
+  if self == :up { size } else { size.opposite() }
+}
+
+fn read_direction(edit tokens: Tokens) -> Direction {
+  word = tokens.read()
+  Direction.from_name(word.text) else fail word.unexpected("`up` or `down`")
+}
+
+// Reads an interval's name, or its two counts.
+fn read_size(edit tokens: Tokens) -> Interval {
+  if tokens.peek(1).text is not "letter" | "letters" { return read_named_size(edit tokens) }
+  letters = read_count(edit tokens, "letter")
+  Interval { letters, semitones: read_count(edit tokens, "semitone") }
+}
+
+fn read_named_size(edit tokens: Tokens) -> Interval {
+  name = tokens.read()
+  Interval.parse_name(name.text)
+    else fail name.unexpected("an interval such as M3, P5 or `2 letters 4 semitones`")
 }
 
 fn read_count(edit tokens: Tokens, unit: Str) -> i32 {

@@ -127,6 +127,13 @@ test "a motif that follows a declaration may be named by one of its words" {
   expect sounds_in(", sounds down 1 letter 2 semitones\n{name} = C4") == (-1, -2)
 }
 
+test "`letters =` begins a definition after `sounds`, but not inside a call" {
+  expect mistake_in("{flute}, sounds up 2 letters = C4")
+    == "2:13: expected an interval such as M3, P5 or `2 letters 4 semitones`, but found `2`"
+  expect mistake_in("play transpose(C4, up 2 letters = C4")
+    == "1:33: expected a number of semitones, but found `=`"
+}
+
 test "an instrument is named as a motif is, and only once" {
   expect mistake_in("{flute}{flute}") == "2:12: `flute` is already declared on line 1"
   expect mistake_in("instrument C4 to C7")
@@ -211,4 +218,11 @@ test "a `//` is a bad length between a length's digit and another, and else begi
   } else {
     expect parse(script) == parse("{start}\nD4{closing}")
   }
+}
+
+test "a doubled slash before `=` is a bad length in a phrase, and a bad name outside one" {
+  expect mistake_in("play C4:2//2 = half")
+    == "1:6: expected a length such as `:2` or `:3/2`, but found `:2//2`"
+  expect mistake_in("C4:2//2 = half")
+    == "1:1: expected a name such as `theme` or `bass_2`, but found `C4:2//2`"
 }

@@ -7,6 +7,9 @@ pub data Token { text: Str, place: Place }
 
 pub fn Token.is_end(self) -> Bool { @text.is_empty() }
 
+// Only a mistyped length has one, since `cut_comment` takes any other `//` for a comment.
+pub fn Token.has_doubled_slash(self) -> Bool { @text.contains("//") }
+
 // Returns the mistake of finding this token in place of what was `wanted`.
 pub fn Token.unexpected(self, wanted: Str) -> Mistake {
   @place.mistake("expected {wanted}, but found {@describe()}")
