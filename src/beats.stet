@@ -1,6 +1,7 @@
 // Lengths as fractions of a beat, and the grid that turns them into whole ticks.
 import ./divisors
 import ./motif { Ticks }
+import ./place { Place }
 
 pub type Positive = Int where it > 0
 
@@ -37,15 +38,16 @@ pub fn Beats.parse(text: Str) -> Beats? {
 }
 
 // A script gets the coarsest grid on which all of its lengths fall, so that triplets against
-// quintuplets need no rounding.
-pub data Grid { ticks_per_beat: Positive = 1 }
+// quintuplets need no rounding. `divided_at` is the last note or rest that made it finer, or none
+// if the beat isn't divided.
+pub data Grid { ticks_per_beat: Positive = 1, divided_at: Place? = none }
 
 // Says that the length is a whole number of ticks.
 spec fn Grid.fits(self, length: Beats) -> Bool { @ticks_per_beat % length.denominator == 0 }
 
-// Returns a grid that has this one's ticks and also fits `length`, or none if it's too fine to
-// hold.
-pub fn Grid.refined(self, length: Beats) -> Grid? {
+// Returns a grid that has this one's ticks and also fits the length that is written at `place`, or
+// none if it's too fine to hold.
+pub fn Grid.refined(self, length: Beats, place: Place) -> Grid? {
   claim if result is some(finer) {
     finer.fits(length) and every earlier: Beats {
       if @fits(earlier) { finer.fits(earlier) }
@@ -62,7 +64,8 @@ pub fn Grid.refined(self, length: Beats) -> Grid? {
   }
 
   factor = length.denominator / length.denominator.gcd(@ticks_per_beat)
-  Grid { ticks_per_beat: try @ticks_per_beat.checked_mul(factor) }
+  if factor == 1 { return self }
+  Grid { ticks_per_beat: try @ticks_per_beat.checked_mul(factor), divided_at: place }
 }
 
 // Returns none if there are too many ticks to hold.

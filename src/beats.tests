@@ -1,3 +1,5 @@
+import ./helpers { line }
+
 fn length(text: Str) -> Beats { Beats.parse(text) else panic("a test misspelled a length") }
 
 test "a length is a whole number or a fraction" {
@@ -12,21 +14,22 @@ test "a length is more than zero, and has only digits" {
 
 test "a grid is as coarse as its lengths allow" {
   var grid = Grid {}
-  for text in ["1/2", "2/3", "3/4", "5/6", "7"] {
-    grid = grid.refined(length(text)) else panic("twelfths are enough")
+  for at, text in ["1/2", "2/3", "3/4", "5/6", "7"] {
+    grid = grid.refined(length(text), line(at + 1)) else panic("twelfths are enough")
   }
 
   expect grid.ticks_per_beat == 12 and grid.ticks(length("5/6")) == 10
+  expect grid.divided_at == line(3)
   expect [0, 1, 8, 12, 18, 24].map(ticks => grid.text(ticks)).join(" ") == "0 1/12 2/3 1 3/2 2"
 }
 
 test "a grid or a length that is too large to hold is refused" {
   grid = Grid { ticks_per_beat: 1 << 62 }
-  expect grid.refined(length("1/3")) is none and grid.ticks(length("2")) is none
+  expect grid.refined(length("1/3"), line(1)) is none and grid.ticks(length("2")) is none
 }
 
 test "refining a grid keeps the lengths that were on it" (grid: Grid, added: Beats) {
-  finer = grid.refined(added) else return
+  finer = grid.refined(added, line(1)) else return
   expect finer.ticks_per_beat % grid.ticks_per_beat == 0
   expect finer.ticks_per_beat % added.denominator == 0
 }

@@ -6,11 +6,11 @@ import ./meaning { Context, context_at, first_excess }
 import ./motif { Overflow, Ticks }
 import ./outline { Outline, most_notes }
 import ./parser { Stopped }
-import ./place { Mistake, Place }
+import ./place { Mistake }
 import ./syntax { Item, Phrase, Script }
 
 // `defined` has an outline for each of the definitions so far.
-type Survey { grid: Grid, divided_at: Place?, defined: List<Outline> }
+type Survey { grid: Grid, defined: List<Outline> }
 
 spec fn Survey.agrees_with(self, context: Context) -> Bool {
   @grid == context.grid
@@ -32,7 +32,7 @@ pub fn check(script: Script) {
         and first_excess(script, script.play + 1) is none)
   }
 
-  var survey = Survey { grid: script.grid, divided_at: script.divided_at, defined: [] }
+  var survey = Survey { grid: script.grid, defined: [] }
   for at, definition in script.definitions {
     invariant survey.agrees_with(context_at(script, at)) and first_excess(script, at) is none
     invariant at <= script.play or meaning.piece(script).sounds.size <= most_notes
@@ -126,7 +126,7 @@ fn Survey.explain(self, overflow: Overflow) -> Text {
   match overflow {
     :time => {
       too_long = "this makes the music too long to time exactly"
-      place = @divided_at else return too_long
+      place = @grid.divided_at else return too_long
       "{too_long}, as the lengths up to {place.text()} divide the beat into {@grid.ticks_per_beat} parts"
     }
     :pitch => "this gives a note too many octaves, sharps or flats to count"

@@ -28,7 +28,6 @@ type Parser {
   instruments: List<Instrument> = [],
   instrument_by_name: Map<Text, Size> = Map(),
   grid: Grid = Grid {},
-  divided_at: Place? = none,
   depth: Size = 0,
 }
 
@@ -45,7 +44,6 @@ pub fn parse(text: Str) -> Script {
     instruments: take parser.instruments,
     range: parser.range,
     grid: parser.grid,
-    divided_at: parser.divided_at,
   }
 
   if parser.first_mistake is some(mistake) { fail Stopped { mistake, so_far: script } }
@@ -329,8 +327,7 @@ fn Parser.length(edit self, written: Str?, place: Place) -> Beats {
   text = written else return beats.one_beat
   length = Beats.parse(text)
     else fail place.mistake("expected a length such as `:2` or `:3/2`, but found `:{text}`")
-  grid = @grid.refined(length)
+  @grid = @grid.refined(length, place)
     else fail place.mistake("with this length, the beat is divided too finely to count exactly")
-  if grid != @grid { (@grid, @divided_at) = (grid, place) }
   length
 }

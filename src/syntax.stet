@@ -7,15 +7,13 @@ import ./place { Place }
 
 // The definitions are in the order that they were written, and `play` says which of them is the
 // `play` statement. Each only uses the ones before it. Every length in the script falls on the
-// grid, and `divided_at` is the last note or rest that made it finer, or none if the beat isn't
-// divided. The instruments are in the order that they were declared.
+// grid. The instruments are in the order that they were declared.
 pub data Script {
   definitions: List<Definition>,
   play: Size,
   instruments: List<Instrument>,
   range: Range?,
   grid: Grid,
-  divided_at: Place?,
 } where play < definitions.size
 
 pub data Definition { name: Text, place: Place, phrase: Phrase }
