@@ -12,7 +12,6 @@ spec fn sounds_before(a: Note, b: Note) -> Bool {
 // Notes that start together are listed from low to high.
 pub fn in_playing_order(piece: Motif) -> List<Note> {
   claim is_permutation(result, piece.notes)
-  claim every at in 1..result.size { result[at - 1].start <= result[at].start }
   claim every later in 0..result.size {
     every earlier in 0..later { not sounds_before(result[later], result[earlier]) }
   }

@@ -14,8 +14,11 @@ pub fn Note.instrument(self) -> Size? { @trail.instrument }
 
 pub fn Note.end(self) -> Ticks { @start + @length }
 
-// A rest is only time in which no note sounds, so `length` may go on past the last note. The notes
-// are in no particular order.
+// A rest is only time in which no note sounds, so `length` may go on past the last note.
+//
+// The notes are in the order that they stand in the script, with each name written out. That isn't
+// the order of their starts, and every transformation has to keep it, even reversal. The list
+// breaks its ties by it, and `trail.Numbering` finds repeats by it.
 pub type Motif { pub readonly notes: List<Note>, pub readonly length: Ticks }
   claim every note in @notes { note.start + note.length <= @length }
 
@@ -79,13 +82,18 @@ spec fn overflows(notes: [Note], change: Change) -> Bool {
   }
 }
 
+// Takes the notes through a call, in order, and hands `carry` the number for each one's new trail.
+// `first` is how many notes have already gone through that call.
+fn numbered<E>(notes: [Note], first: Size, carry: fn(Note, u32) -> Note fails E) -> List<Note> {
+  var numbering = Numbering.from(first)
+  notes.map(note => carry(note, numbering.next(note.trail.value)))
+}
+
 fn carry_all(notes: [Note], step: Step) -> List<Note> {
   claim if succeeds { all_carried(result, notes, step) }
   claim if fails { overflows(notes, step.change) }
 
-  var numbering = Numbering.from(0)
-  notes.map(note => {
-    number = numbering.next(note.trail.value)
+  numbered(notes, 0, (note, number) => {
     Note { ..note, trail: trail.extend(note.trail, step, number) else fail Overflow.pitch }
   })
 }
@@ -129,9 +137,8 @@ pub fn Motif.reversed(self, place: Place) -> Motif {
   }
 
   step = Step { change: :reversed, place }
-  var numbering = Numbering.from(0)
   notes =
-    @notes.map(note => note.retimed(@length - note.end(), step, numbering.next(note.trail.value)))
+    numbered(@notes, 0, (note, number) => note.at_same_pitch(@length - note.end(), step, number))
   Motif { notes, length: @length }
 }
 
@@ -143,18 +150,24 @@ spec fn overlap(a: Note, b: Note) -> Int {
   max(0, min(end_of(a), end_of(b)) - max(a.start, b.start))
 }
 
-// Sounds `part` together with this motif, from its start. `number` names the part in its trails.
-pub fn Motif.layer(edit self, part: Motif, number: Int, place: Place) {
+// Sounds `part` together with this motif, which has the layer's earlier parts, from its start.
+pub fn Motif.layer(edit self, part: Motif, part_number: Int, place: Place) {
   claim @length == max(old @length, part.length)
   claim @notes.size == old @notes.size + part.notes.size
   claim identical(@notes[..old @notes.size], old @notes)
-  claim all_carried(@notes[old @notes.size..], part.notes, Step { change: :layered(number), place })
+  claim all_carried(@notes[old @notes.size..], part.notes, Step {
+    change: :layered(part_number),
+    place,
+  })
 
-  step = Step { change: :layered(number), place }
+  step = Step { change: :layered(part_number), place }
   @length = max(@length, part.length)
-  var numbering = Numbering.from(@notes.size)
+
+  // All the parts go through one call, so this one's numbers go on from the earlier parts'. If each
+  // began at 0, the two notes of `layer(B3, B3)` would share a route, and pass for repeats.
+  first = @notes.size
   @notes.append(
-    part.notes.map(note => note.retimed(note.start, step, numbering.next(note.trail.value)))
+    numbered(part.notes, first, (note, number) => note.at_same_pitch(note.start, step, number))
   )
 }
 
@@ -169,13 +182,12 @@ pub fn Motif.given_to(self, instrument: Size, place: Place) -> Motif {
     == @notes.map(note => (note.start, note.length, note.pitch()))
 
   step = Step { change: :given(instrument), place }
-  var numbering = Numbering.from(0)
-  notes = @notes.map(note => note.retimed(note.start, step, numbering.next(note.trail.value)))
+  notes = numbered(@notes, 0, (note, number) => note.at_same_pitch(note.start, step, number))
   Motif { notes, length: @length }
 }
 
-// Records a step that leaves the pitch alone.
-fn Note.retimed(self, start: Ticks, step: Step, number: u32) -> Note {
+// Records a step that leaves the pitch alone, and after which the note begins at `start`.
+fn Note.at_same_pitch(self, start: Ticks, step: Step, number: u32) -> Note {
   proved require step.change is :reversed | :layered(_) | :given(_)
   claim never panics
 

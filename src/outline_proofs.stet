@@ -86,7 +86,7 @@ pub proof fn follows_beside(first: Outline, part: Outline, a: Music, b: Music) {
   claim first.beside(part).describes(a.beside(b))
 }
 
-pub proof fn follows_retiming(outline: Outline, music: Music, step: Step) {
+pub proof fn follows_step_at_same_pitch(outline: Outline, music: Music, step: Step) {
   require outline.describes(music), step.change is :reversed | :layered(_) | :given(_)
 
   about outline.describes(music), music.after(step)
