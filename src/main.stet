@@ -7,13 +7,14 @@ import io
 import printf
 import ./beats { Grid }
 import ./evaluate
-import ./instrument { Instrument, Range, Ranges }
+import ./instrument { Instrument, Range }
 import ./limits
 import ./listing
 import ./motif { Note }
 import ./parser
 import ./place { Mistake }
 import ./player { Reading }
+import ./range_check { Ranges }
 import ./repeats
 import ./syntax { Script }
 import ./tokens
@@ -89,7 +90,7 @@ fn report_mistake(file_name: Str, mistake: Mistake) -> u8 {
 }
 
 fn check_range(notes: [Note], ranges: Ranges, script: Script, file_name: Str) -> u8 {
-  spec outside = notes.filter(note => ranges.rule_out(note))
+  spec outside = notes.filter(note => ranges.is_unplayable(note))
   claim result == if outside.is_empty() { 0 } else { 1 }
 
   // Just those notes are gathered. Each group gets one trace, in order, and each trace is printed.
@@ -121,26 +122,18 @@ fn check_range(notes: [Note], ranges: Ranges, script: Script, file_name: Str) ->
   exit_unplayable
 }
 
-fn warn(notes: [Note], ranges: Ranges, has_range_option: Bool) {
-  claim if warnings.find(notes, ranges, has_range_option) is some(warning) {
+fn warn(notes: [Note], ranges: Ranges) {
+  claim if warnings.find(notes, ranges) is some(warning) {
     io.print_error.calls.size == 1 and io.print_error(warning.line()) called
   } else {
     io.print_error never called
   }
 
-  if warnings.find(notes, ranges, has_range_option) is some(warning) {
-    io.print_error(warning.line())
-  }
+  if warnings.find(notes, ranges) is some(warning) { io.print_error(warning.line()) }
 }
 
 // Lists and checks one instrument's share of `listed`, which is the full list.
-fn run_part(
-  name: Str,
-  listed: [Note],
-  script: Script,
-  file_name: Str,
-  has_range_option: Bool,
-) -> u8 {
+fn run_part(name: Str, listed: [Note], script: Script, file_name: Str, range_option: Range?) -> u8 {
   claim report_unknown_part called == script.instruments.all(each => each.name != name)
   claim before player.extract(from, instrument, of) {
     identical(from, listed)
@@ -168,13 +161,13 @@ fn run_part(
   }
 
   print_part(part.readings, script.grid) catch e { return report_lost_output(e) }
-  ranges = Ranges { instruments: script.instruments, general: none }
+  ranges = Ranges { instruments: script.instruments, script_range: script.range, range_option }
   code = check_range(part.notes, ranges, script, file_name)
-  warn(part.notes, ranges, has_range_option)
+  warn(part.notes, ranges)
   code
 }
 
-fn run(file_name: Str, text: Str, other_range: Range?, part_name: Str?) -> u8 {
+fn run(file_name: Str, text: Str, range_option: Range?, part_name: Str?) -> u8 {
   // What's listed is the whole piece of a script that was read to its end and is within the limits.
   claim before print_notes(notes, grid, instruments) {
     part_name is none
@@ -224,7 +217,8 @@ fn run(file_name: Str, text: Str, other_range: Range?, part_name: Str?) -> u8 {
       or (last parser.parse(_) returned script
         and identical(traced, script)
         and identical(ranges.instruments, script.instruments)
-        and ranges.general == (other_range else script.range)
+        and ranges.script_range == script.range
+        and ranges.range_option == range_option
         and last listing.in_playing_order(_) returned sorted
         and identical(notes, sorted))
   }
@@ -236,14 +230,14 @@ fn run(file_name: Str, text: Str, other_range: Range?, part_name: Str?) -> u8 {
   // Just the lists that were written may get a warning. It's about the check that has just ended,
   // and nothing follows it.
   claim warn.calls.size == if result <= 1 { 1 } else { 0 }
-  claim before warn(notes, ranges, is_range_given) {
-    is_range_given == (other_range is not none)
+  claim before warn(notes, ranges) {
+    ranges.range_option == range_option
       and last check_range(checked, against, _, _) returned _
       and identical(notes, checked)
       and identical(ranges, against)
   }
 
-  claim after warn(_, _, _) returned _ { io.print_error never called and io.report never called }
+  claim after warn(_, _) returned _ { io.print_error never called and io.report never called }
 
   script = parser.parse(text) catch stopped {
     return report_mistake(file_name, limits.first_mistake(stopped))
@@ -251,15 +245,14 @@ fn run(file_name: Str, text: Str, other_range: Range?, part_name: Str?) -> u8 {
 
   piece = evaluate.piece(script) catch mistake { return report_mistake(file_name, mistake) }
   notes = listing.in_playing_order(piece)
-  has_range_option = other_range is not none
   if part_name is some(name) {
-    return run_part(name, notes, script, file_name, has_range_option)
+    return run_part(name, notes, script, file_name, range_option)
   }
 
   print_notes(notes, script.grid, script.instruments) catch e { return report_lost_output(e) }
-  ranges = Ranges { instruments: script.instruments, general: other_range else script.range }
+  ranges = Ranges { instruments: script.instruments, script_range: script.range, range_option }
   code = check_range(notes, ranges, script, file_name)
-  warn(notes, ranges, has_range_option)
+  warn(notes, ranges)
   code
 }
 

@@ -2,8 +2,9 @@
 import unicode
 import ./beats { Grid }
 import ./definitions
-import ./instrument { Range, Ranges }
+import ./instrument { Range }
 import ./motif { Note }
+import ./range_check { Ranges }
 import ./syntax { Script }
 import ./trail { Change }
 
@@ -48,7 +49,7 @@ pub fn summary(unplayable: [Note], played: [Note], ranges: Ranges) -> Text {
     lines.push(summary_line(outside.by_instrument[at], all.by_instrument[at], range))
   }
 
-  if outside.on_none > 0 and ranges.general is some(range) {
+  if outside.on_none > 0 and ranges.general() is some(range) {
     lines.push(summary_line(outside.on_none, all.on_none, describe_range(range, none)))
   }
 

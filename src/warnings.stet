@@ -1,14 +1,16 @@
 // Says when the range check covered less than the composer would take it to.
-import ./instrument { Range, Ranges }
+import ./instrument { Range }
 import ./motif { Note }
+import ./range_check { Ranges }
 
 pub type Warning = unchecked(notes: Int) | unused_range
 
-pub fn find(listed: [Note], ranges: Ranges, has_range_option: Bool) -> Warning? {
+pub fn find(listed: [Note], ranges: Ranges) -> Warning? {
   spec on_none = listed.count(note => note.instrument() is none)
-  claim (result is some(:unused_range)) == (has_range_option and on_none == 0)
+  spec has_no_general = ranges.range_option is none and ranges.script_range is none
+  claim (result is some(:unused_range)) == (ranges.range_option is not none and on_none == 0)
   claim (result is some(:unchecked(_)))
-    == (ranges.instruments.size > 0 and ranges.general is none and on_none > 0)
+    == (ranges.instruments.size > 0 and has_no_general and on_none > 0)
   claim if result is some(:unchecked(notes)) { notes == on_none }
 
   // Once there are instruments, no note goes unchecked in silence.
@@ -18,9 +20,9 @@ pub fn find(listed: [Note], ranges: Ranges, has_range_option: Bool) -> Warning? 
     }
   }
 
-  if has_range_option and listed.all(note => note.instrument() is not none) { return :unused_range }
-  if ranges.instruments.is_empty() { return none }
-  unchecked = listed.count(note => ranges.for_note(note) is none)
+  if ranges.range_option is not none and ranges.shares(listed).on_none == 0 { return :unused_range }
+  if ranges.instruments.is_empty() or ranges.general() is not none { return none }
+  unchecked = ranges.shares(listed).on_none
   if unchecked > 0 { :unchecked(unchecked) } else { none }
 }
 
