@@ -5,15 +5,14 @@
 import cli
 import io
 import printf
-import ./beats { Grid }
 import ./evaluate
 import ./instrument { Instrument, Range }
 import ./limits
-import ./listing
+import ./listing { Listing, UnknownPart }
 import ./motif { Note }
 import ./parser
 import ./place { Mistake }
-import ./player { Reading }
+import ./player
 import ./range_check { Ranges }
 import ./repeats
 import ./syntax { Script }
@@ -38,30 +37,18 @@ const exit_bad_input = 2
 const exit_lost_output = 3
 
 // Standard output only ever gets the list, or the help for the command line.
-claim never uses Stdout except [print_notes, print_part, cli.read, cli.report]
+claim never uses Stdout except [print_list, cli.read, cli.report]
 
-fn print_notes(notes: [Note], grid: Grid, instruments: [Instrument]) {
+fn print_list(list: Listing, script: Script) {
   claim if succeeds {
     io.printed()
-      == listing.header(instruments)
-        + notes.flat_map(note => listing.row(note, grid, instruments).bytes)
+      == list.header(script)
+        + range_list(0, list.notes.size).flat_map(at => list.row(at, script).bytes)
   }
 
   io.with_stdout(add => {
-    add(listing.header(instruments))
-    for note in notes { add(listing.row(note, grid, instruments)) }
-  })
-}
-
-fn print_part(readings: [Reading], grid: Grid) {
-  claim if succeeds {
-    io.printed()
-      == listing.short_header + readings.flat_map(each => listing.part_row(each, grid).bytes)
-  }
-
-  io.with_stdout(add => {
-    add(listing.short_header)
-    for reading in readings { add(listing.part_row(reading, grid)) }
+    add(list.header(script))
+    for at in 0..list.notes.size { add(list.row(at, script)) }
   })
 }
 
@@ -132,145 +119,105 @@ fn warn(notes: [Note], ranges: Ranges) {
   if warnings.find(notes, ranges) is some(warning) { io.print_error(warning.line()) }
 }
 
-// Lists and checks one instrument's share of `listed`, which is the full list.
-fn run_part(name: Str, listed: [Note], script: Script, file_name: Str, range_option: Range?) -> u8 {
-  claim report_unknown_part called == script.instruments.all(each => each.name != name)
-  claim before player.extract(from, instrument, of) {
-    identical(from, listed)
-      and identical(of, script)
-      and script.instruments.get(instrument) is some(its)
-      and its.name == name
+// Only `print_and_check` calls these three, so its claims about them hold for a whole run.
+claim never uses print_list except [print_and_check]
+claim never uses check_range except [print_and_check]
+claim never uses warn except [print_and_check]
+
+// Prints the list, checks its notes and gives any warning. Returns the exit code.
+fn print_and_check(list: Listing, script: Script, range_option: Range?, file_name: Str) -> u8 {
+  spec in_force = Ranges {
+    instruments: script.instruments,
+    script_range: script.range,
+    range_option,
   }
 
-  claim before print_part(readings, grid) {
-    last player.extract(_, _, _) returned part and readings == part.readings and grid == script.grid
-  }
+  claim print_list.calls.size == 1
+  claim before print_list(printed, of) { identical(printed, list) and identical(of, script) }
 
-  // Only the part's notes are checked, and at sounding pitch.
+  // The listed notes are checked at sounding pitch, once the whole list has been written.
   claim before check_range(notes, ranges, traced, _) {
-    last player.extract(_, _, _) returned part
-      and identical(notes, part.notes)
-      and identical(ranges.instruments, script.instruments)
+    print_list returned _
+      and identical(notes, list.notes)
+      and identical(ranges, in_force)
       and identical(traced, script)
   }
 
-  instrument = script.instruments.find_where(each => each.name == name)
-    else return report_unknown_part(name, script.instruments)
-  part = player.extract(listed, instrument, script) catch mistake {
-    return report_mistake(file_name, mistake)
-  }
-
-  print_part(part.readings, script.grid) catch e { return report_lost_output(e) }
-  ranges = Ranges { instruments: script.instruments, script_range: script.range, range_option }
-  code = check_range(part.notes, ranges, script, file_name)
-  warn(part.notes, ranges)
-  code
-}
-
-fn run(file_name: Str, text: Str, range_option: Range?, part_name: Str?) -> u8 {
-  // What's listed is the whole piece of a script that was read to its end and is within the limits.
-  claim before print_notes(notes, grid, instruments) {
-    part_name is none
-      and last parser.parse(parsed) returned script
-      and parsed == text
-      and grid == script.grid
-      and identical(instruments, script.instruments)
-      and last evaluate.piece(evaluated) returned piece
-      and identical(evaluated, script)
-      and last listing.in_playing_order(unsorted) returned sorted
-      and identical(unsorted, piece)
-      and identical(notes, sorted)
-  }
-
-  // A part is taken from that same list, and is printed in its place.
-  claim before run_part(name, notes, of, _, _) {
-    part_name == name
-      and last parser.parse(parsed) returned script
-      and parsed == text
-      and identical(of, script)
-      and last evaluate.piece(evaluated) returned piece
-      and identical(evaluated, script)
-      and last listing.in_playing_order(unsorted) returned sorted
-      and identical(unsorted, piece)
-      and identical(notes, sorted)
-  }
-
-  claim print_notes.calls.size + print_part.calls.size <= 1
-
-  // A script that was read is refused only by the limits, and a refused script gets no list.
-  claim before report_mistake(_, reported) {
-    parser.parse failed _
-      or any evaluate.piece(_) failed found { found == reported }
-      or any player.extract(_, _, _) failed found { found == reported }
-  }
-
-  claim (result == 2) == (report_mistake called or report_unknown_part called)
-  claim (result == 2) == not (print_notes called or print_part called)
-
-  // A list that couldn't be written is never taken for a success.
-  claim (result == 3) == (print_notes failed _ or print_part failed _)
-
-  // The notes that were listed are checked. Those on no instrument go by --range if there is one,
-  // or else by the script's range. `run_part` claims what is checked for a part.
-  claim before check_range(notes, ranges, traced, _) {
-    part_name is not none
-      or (last parser.parse(_) returned script
-        and identical(traced, script)
-        and identical(ranges.instruments, script.instruments)
-        and ranges.script_range == script.range
-        and ranges.range_option == range_option
-        and last listing.in_playing_order(_) returned sorted
-        and identical(notes, sorted))
-  }
-
-  // The check is never skipped, and its answer is the exit code.
-  claim (print_notes never returned _ and print_part never returned _) or check_range called
+  // The check's answer is the exit code. A list that couldn't be written is never a success.
+  claim if print_list failed _ { result == 3 } else { check_range called and result <= 1 }
   claim every check_range(_, _, _, _) returned code { result == code }
 
-  // Just the lists that were written may get a warning. It's about the check that has just ended,
-  // and nothing follows it.
+  // A warning is about the check that has just ended, and nothing follows it.
   claim warn.calls.size == if result <= 1 { 1 } else { 0 }
   claim before warn(notes, ranges) {
-    ranges.range_option == range_option
-      and last check_range(checked, against, _, _) returned _
+    last check_range(checked, against, _, _) returned _
       and identical(notes, checked)
       and identical(ranges, against)
   }
 
   claim after warn(_, _) returned _ { io.print_error never called and io.report never called }
 
+  print_list(list, script) catch e { return report_lost_output(e) }
+  ranges = Ranges { instruments: script.instruments, script_range: script.range, range_option }
+  code = check_range(list.notes, ranges, script, file_name)
+  warn(list.notes, ranges)
+  code
+}
+
+fn run(file_name: Str, text: Str, range_option: Range?, part_name: Str?) -> u8 {
+  // What's printed is the list of a script that was read to its end.
+  claim before print_and_check(list, script, option, _) {
+    last parser.parse(text) returned parsed
+      and identical(script, parsed)
+      and last Listing.of(script, part_name) returned listed
+      and identical(list, listed)
+      and option == range_option
+  }
+
+  // A script gets either one list or a refusal. Once it's read, its only mistakes are the limits'.
+  claim print_and_check.calls.size == if result == 2 { 0 } else { 1 }
+  claim (result == 2) == (report_mistake called or report_unknown_part called)
+  claim report_unknown_part called == Listing.of failed UnknownPart(_)
+  claim before report_mistake(_, reported) {
+    parser.parse failed _
+      or any evaluate.piece(_) failed found { found == reported }
+      or any player.extract(_, _, _) failed found { found == reported }
+  }
+
+  // Nothing changes the list's exit code, or follows its warning.
+  claim every print_and_check(_, _, _, _) returned code { result == code }
+  claim after print_and_check(_, _, _, _) returned _ {
+    io.print_error never called and io.report never called
+  }
+
   script = parser.parse(text) catch stopped {
     return report_mistake(file_name, limits.first_mistake(stopped))
   }
 
-  piece = evaluate.piece(script) catch mistake { return report_mistake(file_name, mistake) }
-  notes = listing.in_playing_order(piece)
-  if part_name is some(name) {
-    return run_part(name, notes, script, file_name, range_option)
+  list = Listing.of(script, part_name) catch e {
+    return match e {
+      Mistake(mistake) => report_mistake(file_name, mistake)
+      UnknownPart(part) => report_unknown_part(part.name, script.instruments)
+    }
   }
 
-  print_notes(notes, script.grid, script.instruments) catch e { return report_lost_output(e) }
-  ranges = Ranges { instruments: script.instruments, script_range: script.range, range_option }
-  code = check_range(notes, ranges, script, file_name)
-  warn(notes, ranges)
-  code
+  print_and_check(list, script, range_option, file_name)
 }
 
 fn main() -> u8 {
   // Once a script's bytes are in, it gets a list or a mistake with its place, unless --part names
   // none of its instruments.
   claim io.Reader.read_all never returned _
-    or print_notes called
-    or print_part called
+    or print_list called
     or report_mistake called
     or report_unknown_part called
 
   // What's run is all that was read, with the command's options, and the exit code is passed on.
-  claim before run(_, text, range, part_name) {
+  claim before run(_, text, range_option, part_name) {
     last io.Reader.read_all(_) returned bytes
       and text.bytes == bytes
       and last cli.read<Options>(_) returned options
-      and range == options.range
+      and range_option == options.range
       and part_name == options.part
   }
 

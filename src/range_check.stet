@@ -63,6 +63,11 @@ pub fn Ranges.shares(self, notes: [Note]) -> Shares {
     share == notes.count(note => note.instrument() == index)
   }
 
+  // Every note is in one of the shares.
+  claim every note in notes {
+    if note.instrument() is some(index) { index < @instruments.size }
+  }
+
   var by_instrument = List.filled(@instruments.size, 0), on_none = 0
   for note in notes {
     if note.instrument() is some(index) { by_instrument[index] += 1 } else { on_none += 1 }

@@ -20,10 +20,10 @@ pub fn find(listed: [Note], ranges: Ranges) -> Warning? {
     }
   }
 
-  if ranges.range_option is not none and ranges.shares(listed).on_none == 0 { return :unused_range }
-  if ranges.instruments.is_empty() or ranges.general() is not none { return none }
-  unchecked = ranges.shares(listed).on_none
-  if unchecked > 0 { :unchecked(unchecked) } else { none }
+  if ranges.range_option is none and ranges.instruments.is_empty() { return none }
+  unassigned = ranges.shares(listed).on_none
+  if ranges.range_option is not none and unassigned == 0 { return :unused_range }
+  if ranges.general() is none and unassigned > 0 { :unchecked(unassigned) } else { none }
 }
 
 pub fn Warning.line(self) -> Text {
