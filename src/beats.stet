@@ -83,8 +83,9 @@ pub fn Grid.ticks(self, length: Beats) -> Ticks? {
   try length.numerator.checked_mul(@ticks_per_beat / length.denominator)
 }
 
-// Writes a time in beats, as a whole number or a fraction in its lowest terms.
-pub fn Grid.text(self, ticks: Ticks) -> Text {
+// Writes a time in beats, as a whole number or a fraction in its lowest terms. It's inline because
+// every row of the list calls it twice.
+pub inline fn Grid.text(self, ticks: Ticks) -> Text {
   claim reads_as(result, ticks, @ticks_per_beat)
   claim result.bytes.has('/') == (ticks % @ticks_per_beat != 0)
   claim fraction_in(result) is some((top, bottom)) and top.gcd(bottom) == 1

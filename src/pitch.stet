@@ -102,7 +102,8 @@ spec fn accidentals_of(sharps: Int) -> [u8] {
   if sharps >= 0 { repeated_byte('#', sharps) } else { repeated_byte('b', -sharps) }
 }
 
-pub fn Pitch.text(self) -> Text {
+// It's inline because every row of the list calls it.
+pub inline fn Pitch.text(self) -> Text {
   claim result == name_of(self)
 
   sign = if @sharps < 0 { "b" } else { "#" }
