@@ -1,18 +1,13 @@
 # motif
 
-A small language for transforming and layering musical motifs. Its interpreter prints a timed list
-of notes, spells each one correctly, and traces any that its instrument can't play back to its source.
+motif is a small language for composers. You write a few motifs in a script, and build a piece from
+them by transposing, inverting, reversing and layering. The program prints the piece as a timed list
+of notes, with each one spelled correctly. If a note is outside its instrument's range, the program
+shows the note that you wrote and every transformation that carried it there.
 
-    stet build
-    tmp/main examples/canon.motif
-    echo 'play transpose(D4, up 2 letters 4 semitones)' | tmp/main
-    tmp/main --range G3..A7 examples/canon.motif
-    tmp/main --part clarinet examples/duo.motif
-
-Each option may be given only once.
-
-## An example
-This is examples/canon.motif:
+## A first run
+Run `stet build` once in this folder, to build the program as tmp/main. Then give it a script. This
+one is examples/canon.motif:
 
     // A short canon for two flutes, with one note that is too low for them.
     range C4 to C7
@@ -24,9 +19,9 @@ This is examples/canon.motif:
     play layer(theme r, r answer)
          reverse(mirror)
 
-The list goes to standard output, with tabs between its columns. Times are exact fractions of a
-beat, counted from 0, and `key` is the MIDI number. Notes that start together go from low to high.
+Here is the command that runs it, and all that it prints:
 
+    $ tmp/main examples/canon.motif
     start   length  note    key
     0       1       D5      74
     1       1       A4      69
@@ -40,9 +35,6 @@ beat, counted from 0, and `key` is the MIDI number. Notes that start together go
     7       1/2     Db4     61
     15/2    1/2     Eb4     63
     8       1       F4      65
-
-Each note outside the range is traced on standard error, with the line and column of every step:
-
     Bb3 at beat 5 is 2 semitones below the range C4 to C7
       examples/canon.motif:4:28  in theme   A5   written
       examples/canon.motif:5:10  in answer  E5   transposed down P4
@@ -51,20 +43,44 @@ Each note outside the range is traced on standard error, with the line and colum
 
     1 of 12 notes is outside the range C4 to C7
 
-A repeat gets no trace of its own. That's a note that came from the same written note as an earlier one,
-through the same calls, and so has the same pitch. The first one's trace ends with all the repeats'
-beats, as in `again at beats 3, 5, 7`, and the summary still counts them. A note that reached the pitch
-another way, as in `bar reverse(bar)` or `layer(bar, bar)`, has its own trace.
+The list of notes goes to standard output, with tabs between its columns. Times are exact fractions of
+a beat, counted from 0, and `key` is the MIDI number. Notes that start together go from low to high,
+and those on the same key are all listed, in the order of their parts.
 
-The exit code is 0 if all is well, 1 if some notes are out of range (the list still has them), 2 for
-a mistake in the script or the command, and 3 if the list couldn't be written.
+The rest goes to standard error. It traces the one note that is too low, with the line and column of
+every step. That note was written as A5 in `theme`, and the inversion took it out of range.
+
+## The command
+The command is `tmp/main [--range LOW..HIGH] [--part NAME] [SCRIPT]`. If you name no script, it reads
+one from standard input:
+
+    $ echo 'play transpose(D4, up 2 letters 4 semitones)' | tmp/main
+    start   length  note    key
+    0       1       F#4     66
+
+Each option may be given only once.
+
+| Option | Meaning |
+|-|-|
+| `--range G3..A7` | Checks the notes that are on no instrument against this range, in place of the script's `range`. |
+| `--part clarinet` | Lists only that instrument's notes, as its player reads them. See [Instruments and parts](#instruments-and-parts). |
+
+The exit code says how the run went.
+
+| Code | Meaning |
+|-|-|
+| 0 | All is well. |
+| 1 | Some notes are out of range. The list still has them. |
+| 2 | There is a mistake in the script or the command. |
+| 3 | The list couldn't be written. |
+
+A script with a mistake gets no list. You get the mistake's line and column instead:
+
+    $ echo 'play C4 tune' | tmp/main
+    <stdin>:1:9: no motif named `tune` is defined before this point
 
 ## The language
-Line breaks count as spaces, and `//` begins a comment, as in `C4:2// held`, `C4:1 //2nd time` and
-`C4//3rd`. The one exception is a `//` with a length's digit directly before it and a digit directly
-after it, as in `C4:1//2`. That's taken for a mistyped length, and is a mistake at its note or rest.
-
-There are four statements:
+A script is made of four kinds of statement:
 
 | Statement | Meaning |
 |-|-|
@@ -90,24 +106,12 @@ An interval is either its two counts, as in `2 letters 4 semitones`, or its usua
 (perfect), `M` (major), `m` (minor), `A` (augmented) or `d` (diminished) and a number, as in `P5`,
 `m10` or `dd7`.
 
-Octaves, accidentals and an interval's two counts can reach about two billion, time is counted in 64 bits
-on the smallest division of the beat that the script needs, and calls nest 1,000 deep. A piece may take
-50 million notes to build, where a note counts once in the `play`, once in each motif that the `play`
-uses, and once for each call around it there. Going past one of those limits is reported as a mistake.
-
-Many different lengths can divide the beat so finely that even a few beats are too long to time. So if
-the beat is divided at all, that mistake gives the division, and the place of the last note or rest that
-made it finer, played or not. This is for `play C4:60/60 C4:60/61`, and so on to `C4:60/75`:
-
-    <stdin>:1:42: this makes the music too long to time exactly, as the lengths up to 1:141 divide the beat into 2282292699402796080 parts
-
-A motif that isn't played is checked but never built. Those that are played are each held whole in
-memory. A piece of a million notes that is made by doubling takes about a second and 300 MB. One that
-grows a bar at a time, as in `m2 = m1 bar`, costs far more: 5,000 bars of four notes reach the limit,
-and 3 GB. List the bars in one phrase instead.
+Line breaks count as spaces, and `//` begins a comment, as in `C4:2// held`, `C4:1 //2nd time` and
+`C4//3rd`. The one exception is a `//` with a length's digit directly before it and a digit directly
+after it, as in `C4:1//2`. That's taken for a mistyped length, and is a mistake at its note or rest.
 
 ## Instruments and parts
-This is examples/duo.motif:
+A script can declare instruments, and give notes to them with `on`. This is examples/duo.motif:
 
     // The clarinet reads a tone above what is heard, and the flute's last note is too low.
     instrument flute C4 to C7
@@ -119,17 +123,13 @@ This is examples/duo.motif:
 
 If a script declares any instrument, the list has a fifth column, with `-` for a note on none:
 
+    $ tmp/main examples/duo.motif
     start   length  note    key     instrument
     0       1       C4      60      flute
     0       1       E4      64      clarinet
     1       1       B3      59      flute
     1       1       D#4     63      clarinet
     2       1       E3      52      -
-
-A note on an instrument is checked against that range alone, and its trace has every `on` that it
-went through. The summary has a line for each instrument with notes outside, in the order declared,
-and then one for notes on no instrument. Each line counts only its own notes.
-
     B3 at beat 1 is 1 semitone below the flute range C4 to C7
       examples/duo.motif:5:12  in theme  D#4  written
       examples/duo.motif:7:36  in play   B3   transposed down M3
@@ -139,10 +139,14 @@ and then one for notes on no instrument. Each line counts only its own notes.
     1 of 2 notes is outside the flute range C4 to C7
     warning: 1 note is on no instrument and was not checked
 
+A note on an instrument is checked against that range alone, and its trace has every `on` that it
+went through. The last line above is one of the two [warnings](#warnings).
+
 A script's notes and ranges are always at sounding pitch, and `sounds` leads from what the player
 reads to what is heard. `--part clarinet` lists only that instrument's notes, at their times in the
 whole piece, as its player reads them:
 
+    $ tmp/main --part clarinet examples/duo.motif
     start   length  note    key
     0       1       F#4     66
     1       1       E#4     65
@@ -150,6 +154,25 @@ whole piece, as its player reads them:
 Only those notes are checked, and their traces stay at sounding pitch. A name that isn't declared
 exits with 2 and no list. A pitch to be read that has too many octaves or accidentals is a mistake at
 the `play`.
+
+## Traces, repeats and the summary
+Each note outside its range is traced on standard error, unless it's a repeat. A repeat is a note that
+came from the same written note as an earlier one, through the same calls, and so has the same pitch.
+The first one's trace ends with all the repeats' beats. This command hides the list:
+
+    $ echo 'range C4 to C7 bar = B3 E4 play bar bar bar' | tmp/main > /dev/null
+    B3 at beat 0 is 1 semitone below the range C4 to C7
+      <stdin>:1:22  in bar  B3  written
+      again at beats 2, 4
+
+    3 of 6 notes are outside the range C4 to C7
+
+A note that reached the pitch another way, as in `bar reverse(bar)` or `layer(bar, bar)`, has its own
+trace.
+
+A summary follows the traces. It has a line for each instrument with notes outside, in the order
+declared, and then one for notes on no instrument. Each line counts only its own notes, and it counts
+the repeats too.
 
 ## Warnings
 A warning is the last line on standard error, directly after any summary, and doesn't change the exit
@@ -165,8 +188,29 @@ no listed note, `--range` gets this:
 
     warning: --range checked no notes, as it applies only to notes on no instrument
 
+## Limits
+Octaves, accidentals and an interval's two counts can reach about two billion, time is counted in 64 bits
+on the smallest division of the beat that the script needs, and calls nest 1,000 deep. A piece may take
+50 million notes to build, where a note counts once in the `play`, once in each motif that the `play`
+uses, and once for each call around it there. Going past one of those limits is reported as a mistake,
+which for too many notes is at the `play`.
+
+Many different lengths can divide the beat so finely that even a few beats are too long to time. So if
+the beat is divided at all, that mistake gives the division, and the place of the last note or rest that
+made it finer, played or not. This is for `play C4:60/60 C4:60/61`, and so on to `C4:60/75`:
+
+    <stdin>:1:42: this makes the music too long to time exactly, as the lengths up to 1:141 divide the beat into 2282292699402796080 parts
+
+A motif that isn't played is checked but never built. Those that are played are each held whole in
+memory. A piece of a million notes that is made by doubling takes about a second and 300 MB. One that
+grows a bar at a time, as in `m2 = m1 bar`, costs far more: 5,000 bars of four notes reach the limit,
+and 3 GB. List the bars in one phrase instead.
+
 ## What's proved, and what's tested
-Most of the proofs begin once a script has been read. These hold for every run that finishes:
+The program is written in Stet, whose compiler proves that a rule holds for every input. A test only
+tries some inputs. `stet prove` checks the proofs, and `stet test --scripts` runs the tests.
+
+Most of the proofs begin once a script has been read. These are proved for every run that finishes:
 - **The piece is what the script means,** as src/meaning.stet defines it. Each item applies its own
   operation, with its own interval, axis, part number, instrument and place. A phrase plays its items in order,
   and a name stands for its definition's music.

@@ -43,6 +43,10 @@ pub const unused_range =
 const canon: [u8] = embed "../examples/canon.motif"
 
 test "the README's example has one note that is too low" with scenarios {
+  stdout = listed([
+    "0 1 D5 74", "1 1 A4 69", "1 1/2 E5 76", "3/2 1/2 F#5 78", "2 1/2 B4 71", "2 2 A5 81",
+    "5/2 1/2 C#5 73", "3 2 E5 76", "5 2 Bb3 58", "7 1/2 Db4 61", "15/2 1/2 Eb4 63", "8 1 F4 65",
+  ])
   stderr = """
     Bb3 at beat 5 is 2 semitones below the range C4 to C7
       canon:4:28  in theme   A5   written
@@ -55,7 +59,7 @@ test "the README's example has one note that is too low" with scenarios {
     """
   with_tool(() => {
     write_file("canon", canon)
-    expect run_command("canon").stderr == stderr
+    expect run_command("canon") == CommandResult { exit_code: 1, stdout, stderr }
     expect run_command("--range G3..A7 canon").exit_code == 0
   })
 }
